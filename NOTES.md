@@ -1,0 +1,18 @@
+# Notes
+
+## Open questions about the spec
+SPEC.md is a brief, so these were decided here.
+
+- **What does a hole match?** Exactly one token or one bracketed group. The package doesn't know the caller's grammar, so it can't tell where an expression ends. A longer value is written `$($value)+`.
+- **Which reading wins when a pattern fits in several ways?** Earlier repetitions choose first, and take as many rounds as they can. But a bare run, `$($x)*` or `$($x)+`, takes as few as it can, or it would swallow the separators around it.
+- **May a capture be used deeper than it was captured?** Yes. The template's outermost repetitions step through it, and the inner ones repeat the same item.
+- **If the first matching pattern's template can't be filled, is the next pattern tried?** No. The first match wins, and the failure is reported.
+
+## Rules that must always hold
+1. A template that uses a capture at too shallow a depth is refused when I define it, and not when someone uses it.
+2. Captures that are repeated together have equal lengths, or I get an error. None is ever cut short to fit.
+3. The first of my patterns that matches is the one that's used.
+4. Input that fits a pattern is matched, and its captures are nested as the pattern's repetitions are.
+5. A captured token comes out as it went in, with its source position.
+6. When nothing matches, I'm shown the furthest point that any pattern reached.
+7. No pattern or input that my users write can crash my program, or make matching take exponential time.
