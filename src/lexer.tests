@@ -1,0 +1,51 @@
+import ./trees { flatten, render }
+
+// Each token with its kind, or else the error.
+fn describe(text: Str) -> Text {
+  trees = tokenize(text, "t") catch e { return "{e}" }
+  flatten(trees)
+    .map(piece => match piece {
+      :token(token) => "{token.kind.name}:{token.text}"
+      else => "{piece.text()}"
+    })
+    .join(" ")
+}
+
+test describe {
+  ""                => ""
+  "f(x_1,[2])"      => "word:f ( word:x_1 symbol:, [ number:2 ] )"
+  "a=>b...c"        => "word:a symbol:=> word:b symbol:... word:c"
+  "$($x),*"         => "symbol:$ ( symbol:$ word:x ) symbol:, symbol:*"
+  "1..2 1_0.5e-3kg" => "number:1 symbol:.. number:2 number:1_0.5e-3kg"
+  "0xfe-1 2.x"      => "number:0xfe symbol:- number:1 number:2 symbol:. word:x"
+  `"a \" ($" ""`    => `string:"a \" ($" string:""`
+  "größe→नमस्ते"      => "word:größe symbol:→ word:नमस्ते"
+  `a "b\"`          => "t:1:3: this string is never closed"
+  "(a [b] (c"       => "t:1:8: this `(` is never closed"
+  "(a]"             => "t:1:3: this `]` doesn't match an open bracket"
+  "a\n)"            => "t:2:1: this `)` doesn't match an open bracket"
+}
+
+test "positions count lines, characters and bytes" {
+  trees = tokenize("é (\r\n  \"a\nb\" c)", "t")
+  :group(group) = trees[1] else panic("the second tree is a group")
+  places = [
+    trees[0].at(),
+    group.opened_at,
+    group.items[0].at(),
+    group.items[1].at(),
+    group.closed_at,
+  ]
+  expect places.map(at => "{at}+{at.offset}").join(" ")
+    == "t:1:1+0 t:1:3+3 t:2:3+8 t:3:4+14 t:3:5+15"
+}
+
+test "what's rendered reads back as the same tokens" (text: Str) {
+  trees = tokenize(text, "t") catch _ { return }
+  expect describe(render(trees)) == describe(text)
+}
+
+test "nesting has no limit" {
+  text = "(".repeat(100_000) + ")".repeat(100_000)
+  expect render(tokenize(text, "t")) == text
+}
