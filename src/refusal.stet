@@ -1,0 +1,32 @@
+// Why a pattern or a template is refused when it's defined.
+
+import ./trees { Position }
+
+// How deep brackets and repetitions may nest in a pattern or a template. They're walked by
+// recursion, so this keeps a hostile one from overflowing the stack. Input has no such limit.
+pub const max_nesting = 200
+
+pub type Reason =
+  | stray_dollar
+  | missing_mark
+  | ambiguous_marks
+  | separator_on_optional
+  | nested_too_deep
+
+pub data Refusal { at: Position, reason: Reason }
+
+Refusal is Shown {
+  fn text(self) -> Text { "{@at}: {explain(@reason)}" }
+}
+
+fn explain(reason: Reason) -> Text {
+  match reason {
+    :stray_dollar => "`$` needs a name or `(` after it; write `$$` for a dollar sign"
+    :missing_mark =>
+      "this repetition needs `*`, `+` or `?` after it, or one separator and then that"
+    :ambiguous_marks =>
+      "either of these marks could end the repetition; put `$` before the one that's a plain token"
+    :separator_on_optional => "a `?` repetition has at most one round, so it can't have a separator"
+    :nested_too_deep => "brackets and repetitions are nested more than {max_nesting} deep"
+  }
+}

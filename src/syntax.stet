@@ -1,0 +1,108 @@
+// The notation that patterns and templates share: `$name`, `$(…),*` and plain tokens.
+
+import ./refusal { Refusal, max_nesting }
+import ./trees { Bracket, Position, Token, Tree }
+
+pub type Element = literal(Token) | hole(Hole) | brackets(Brackets) | repetition(Repetition)
+
+pub data Hole { name: Text, at: Position }
+
+pub data Brackets {
+  bracket: Bracket,
+  body: List<Element>,
+  opened_at: Position,
+  closed_at: Position,
+}
+
+pub data Repetition { body: List<Element>, separator: Token?, mark: Mark, at: Position }
+
+pub table Mark | symbol: Str {
+  zero_or_more | "*"
+  one_or_more  | "+"
+  zero_or_one  | "?"
+}
+
+// The trees of one group that haven't been parsed yet.
+type Reader { rest: [Tree] }
+
+pub fn parse(trees: [Tree]) -> List<Element> fails Refusal { parse_nested(trees, 0) }
+
+fn parse_nested(trees: [Tree], nesting: Int) -> List<Element> fails Refusal {
+  var elements = List<Element>(), reader = Reader { rest: trees }
+  while not reader.rest.is_empty() { elements.push(reader.eat_element(nesting)) }
+  elements
+}
+
+fn Reader.eat_element(edit self, nesting: Int) -> Element fails Refusal {
+  if @eat_literal() is some(token) { return :literal(token) }
+
+  // What isn't a literal is a group, or starts with a `$`.
+  at = @rest[0].at()
+  match @rest {
+    [:group(group), ..] => {
+      @rest = @rest[1..]
+      body = parse_nested(group.items, one_deeper(nesting, at))
+      :brackets(Brackets {
+        bracket: group.bracket,
+        body,
+        opened_at: at,
+        closed_at: group.closed_at,
+      })
+    }
+    [_, :token(name), ..] if name.kind == :word => {
+      @rest = @rest[2..]
+      :hole(Hole { name: name.text, at })
+    }
+    [_, :group(group), ..] if group.bracket == :round => {
+      @rest = @rest[2..]
+      body = parse_nested(group.items, one_deeper(nesting, at))
+      (separator, mark) = @eat_ending(at)
+      :repetition(Repetition { body, separator, mark, at })
+    }
+    else => fail Refusal { at, reason: :stray_dollar }
+  }
+}
+
+fn one_deeper(nesting: Int, at: Position) -> Int fails Refusal {
+  if nesting >= max_nesting { fail Refusal { at, reason: :nested_too_deep } }
+  nesting + 1
+}
+
+// Consumes a token that stands for itself: any but `$`, or an escaped `$`, `*`, `+` or `?`.
+fn Reader.eat_literal(edit self) -> Token? {
+  is_escaped = starts_with_symbol(@rest, "$")
+  if is_escaped {
+    if not starts_with_symbol(@rest[1..], "$") and leading_mark(@rest[1..]) is none { return none }
+    @rest = @rest[1..]
+  }
+
+  [:token(token), ..] = @rest else return none
+  @rest = @rest[1..]
+  token
+}
+
+// Consumes the separator and the mark that follow the repetition at `at`.
+fn Reader.eat_ending(edit self, at: Position) -> (Token?, Mark) fails Refusal {
+  separator = if leading_mark(@rest) is none { @eat_literal() } else { none }
+  mark = leading_mark(@rest) else fail Refusal { at, reason: :missing_mark }
+  mark_at = @rest[0].at()
+  @rest = @rest[1..]
+  if separator is some(token) {
+    if mark == :zero_or_one {
+      fail Refusal { at: token.at, reason: :separator_on_optional }
+    }
+  } else if leading_mark(@rest) is some(next) and next != :zero_or_one {
+    // `$($x)+*` could be a sum, or a list and then a star. A guess would silently misread one.
+    fail Refusal { at: mark_at, reason: :ambiguous_marks }
+  }
+
+  (separator, mark)
+}
+
+fn leading_mark(trees: [Tree]) -> Mark? {
+  Mark.all[try Mark.all.find_where(mark => starts_with_symbol(trees, mark.symbol))]
+}
+
+fn starts_with_symbol(trees: [Tree], symbol: Str) -> Bool {
+  trees is [:token(token), ..] and token.kind == :symbol and token.text == symbol
+}
