@@ -12,6 +12,8 @@ pub type Reason =
   | ambiguous_marks
   | separator_on_optional
   | nested_too_deep
+  | duplicate_hole(Text)
+  | endless_repetition
 
 pub data Refusal { at: Position, reason: Reason }
 
@@ -28,5 +30,8 @@ fn explain(reason: Reason) -> Text {
       "either of these marks could end the repetition; put `$` before the one that's a plain token"
     :separator_on_optional => "a `?` repetition has at most one round, so it can't have a separator"
     :nested_too_deep => "brackets and repetitions are nested more than {max_nesting} deep"
+    :duplicate_hole(name) => "the pattern already has a hole named `${name}`"
+    :endless_repetition =>
+      "this repetition has no separator and its body can match nothing, so it could repeat forever"
   }
 }

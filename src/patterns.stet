@@ -1,0 +1,123 @@
+// Checks a pattern, and compiles it into instructions for the matcher.
+
+import ./refusal { Refusal }
+import ./syntax { Element, Mark, Repetition }
+import ./trees { Bracket, Kind, Tree }
+
+pub type Pattern {
+  // How many repetitions each hole is inside. A hole's number is its place in this map.
+  pub readonly depths: Map<Text, Size>,
+  pub readonly program: List<Instruction>,
+  pub readonly fork_count: Size,
+}
+
+// What a pattern needs next.
+pub type Expected = token(Kind, Text) | any_tree | open(Bracket) | close(Bracket) | end_of_input
+
+pub type Instruction =
+  | require_next(Expected)
+  | capture(Size)  // Gives the next tree to this hole. A `require_next` comes after it.
+  | enter(Holes)
+  | leave(Holes, Mark)
+  | fork(Fork)
+  | jump(Size)
+
+// The numbers of the holes inside a repetition are `first..end`.
+pub data Holes { first: Size, end: Size }
+
+// Goes on at `preferred`, and comes back to try `fallback` if that leads to no match.
+pub data Fork { number: Size, preferred: Size, fallback: Size }
+
+pub fn Pattern.new(trees: [Tree]) -> Pattern fails Refusal {
+  var pattern = Pattern { depths: Map(), program: [], fork_count: 0 }
+  pattern.compile(syntax.parse(trees), 0)
+  pattern.program.push(:require_next(:end_of_input))
+  pattern
+}
+
+fn Pattern.compile(edit self, elements: [Element], depth: Size) fails Refusal {
+  for element in elements {
+    match element {
+      :literal(token) => @program.push(:require_next(:token(token.kind, token.text)))
+      :hole(hole) => {
+        if @depths.has(hole.name) {
+          fail Refusal { at: hole.at, reason: :duplicate_hole(hole.name) }
+        }
+
+        @program.push(:capture(@depths.size))
+        @program.push(:require_next(:any_tree))
+        @depths[hole.name] = depth
+      }
+      :brackets(inner) => {
+        @program.push(:require_next(:open(inner.bracket)))
+        @compile(inner.body, depth)
+        @program.push(:require_next(:close(inner.bracket)))
+      }
+      :repetition(inner) => @compile_repetition(inner, depth)
+    }
+  }
+}
+
+// The instructions are:
+//
+//          enter
+//          fork to body or exit        unless the mark is `+`
+//   body:  …
+//          fork to again or exit       this and the next two, unless the mark is `?`
+//   again: the separator, if any
+//          jump to body
+//   exit:  leave
+fn Pattern.compile_repetition(edit self, repetition: Repetition, depth: Size) fails Refusal {
+  if could_repeat_forever(repetition) {
+    fail Refusal { at: repetition.at, reason: :endless_repetition }
+  }
+
+  first_hole = @depths.size
+  entrance = @reserve()
+  var forks = List<Size>()
+  if repetition.mark != :one_or_more { forks.push(@reserve()) }
+  body = @program.size
+  @compile(repetition.body, depth + 1)
+  if repetition.mark != :zero_or_one {
+    forks.push(@reserve())
+    if repetition.separator is some(token) {
+      @program.push(:require_next(:token(token.kind, token.text)))
+    }
+
+    @program.push(:jump(body))
+  }
+
+  exit = @program.size
+  for at in forks {
+    (preferred, fallback) = if is_bare_run(repetition) { (exit, at + 1) } else { (at + 1, exit) }
+    @program[at] = :fork(Fork { number: @fork_count, preferred, fallback })
+    @fork_count += 1
+  }
+
+  holes = Holes { first: first_hole, end: @depths.size }
+  @program[entrance] = :enter(holes)
+  @program.push(:leave(holes, repetition.mark))
+}
+
+// Leaves room for an instruction that depends on what comes after it, and returns its index.
+fn Pattern.reserve(edit self) -> Size {
+  @program.push(:jump(0))
+  @program.size - 1
+}
+
+// `$($x)*` and `$($x)+` match anything at all, so they stop as soon as they can. If they were
+// greedy, the first value in `$($key = $($value)+),*` would swallow all of the later pairs.
+fn is_bare_run(repetition: Repetition) -> Bool {
+  repetition.body is [:hole(_)] and repetition.separator is none and repetition.mark != :zero_or_one
+}
+
+fn could_repeat_forever(repetition: Repetition) -> Bool {
+  repetition.mark != :zero_or_one and repetition.separator is none and can_be_empty(repetition.body)
+}
+
+fn can_be_empty(elements: [Element]) -> Bool {
+  elements.all(
+    element => element is :repetition(inner)
+      and (inner.mark != :one_or_more or can_be_empty(inner.body))
+  )
+}
