@@ -1,0 +1,113 @@
+// Runs a pattern's instructions over flattened input, and backtracks when one doesn't fit.
+
+import bitset { BitSet }
+import ./captures { Capture, Captures }
+import ./patterns { Expected, Pattern }
+import ./trees { Piece, Tree }
+
+// An instruction's index, and the index of the piece that it's looking at.
+type Step { instruction: Size, piece: Size }
+
+// A fork's other branch, and how long the trail was at the fork.
+type Retry { step: Step, trail_size: Size }
+
+pub fn capture(pattern: Pattern, pieces: [Piece]) -> Captures? {
+  collect(pattern, pieces, try search(pattern, pieces))
+}
+
+// Returns the `enter`, `leave` and `capture` steps of the preferred way to match.
+fn search(pattern: Pattern, pieces: [Piece]) -> List<Step>? {
+  var step = Step { instruction: 0, piece: 0 }, trail = List<Step>(), retries = List<Retry>()
+
+  // What can follow a fork depends only on the piece, so if it's reached there again, it has
+  // already failed. Skipping it is what keeps the search from taking exponential time.
+  var tried = BitSet.new()
+
+  while step.instruction < pattern.program.size {
+    next: Step? = match pattern.program[step.instruction] {
+      :require_next(expected) => piece_after(expected, pieces, step.piece)
+        .map(piece => Step { instruction: step.instruction + 1, piece })
+      :capture(_) | :enter(_) | :leave(_, _) => {
+        trail.push(step)
+        Step { ..step, instruction: step.instruction + 1 }
+      }
+      :fork(fork) => if tried.add(step.piece * pattern.fork_count + fork.number) {
+        retries.push(Retry {
+          step: Step { ..step, instruction: fork.fallback },
+          trail_size: trail.size,
+        })
+
+        Step { ..step, instruction: fork.preferred }
+      } else {
+        none
+      }
+      :jump(instruction) => Step { ..step, instruction }
+    }
+
+    step = next else {
+      retry = try retries.pop()
+      trail.truncate(retry.trail_size)
+      retry.step
+    }
+  }
+
+  trail
+}
+
+// If the input has what's expected at `index`, returns the index of the piece after that.
+fn piece_after(expected: Expected, pieces: [Piece], index: Size) -> Size? {
+  piece = pieces.get(index) else return if expected == :end_of_input { index } else { none }
+  match (expected, piece) {
+    (:token(kind, text), :token(token)) if token.kind == kind and token.text == text => index + 1
+    (:any_tree, :token(_)) => index + 1
+    (:any_tree, :open(_, after)) => after
+    (:open(bracket), :open(group, _)) if group.bracket == bracket => index + 1
+    (:close(_), :close(_)) => index + 1  // Its kind was tested when it opened.
+    else => none
+  }
+}
+
+// Builds the captures by replaying the trail, so nothing is copied for a path that failed.
+fn collect(pattern: Pattern, pieces: [Piece], trail: [Step]) -> Captures {
+  // Each hole has a stack of unfinished lists: one for each repetition that it's in at the moment,
+  // above one that will hold its finished capture.
+  var stacks = List<List<List<Capture>>>.filled(pattern.depths.size, [[]])
+  var entered_at = List<Size>()
+  for step in trail {
+    match pattern.program[step.instruction] {
+      :capture(hole) => add_to_top(edit stacks[hole], :one(tree_at(pieces[step.piece])))
+      :enter(holes) => {
+        entered_at.push(step.piece)
+        for edit stack in stacks[holes.first..holes.end] { stack.push([]) }
+      }
+      :leave(holes, mark) => {
+        // `$($($x),*);*` fits empty input as no rows or as one empty row. It means no rows.
+        has_no_rounds = entered_at.pop() == step.piece and mark != :one_or_more
+        for edit stack in stacks[holes.first..holes.end] {
+          rounds = stack.pop() else panic("a repetition is entered before it's left")
+          add_to_top(edit stack, :many(if has_no_rounds { [] } else { rounds }))
+        }
+      }
+      :require_next(_) | :fork(_) | :jump(_) => panic("the trail has no such steps")
+    }
+  }
+
+  var captures = Captures()
+  for hole, name in pattern.depths.keys() {
+    captures[name] = stacks[hole][0].pop() else panic("a match gives each hole a capture")
+  }
+
+  captures
+}
+
+fn add_to_top(edit stack: List<List<Capture>>, take item: Capture) {
+  stack[stack.size - 1].push(item)
+}
+
+fn tree_at(piece: Piece) -> Tree {
+  match piece {
+    :token(token) => :token(token)
+    :open(group, _) => :group(group)
+    :close(_) => panic("a hole never matches a closing bracket")
+  }
+}
