@@ -2,6 +2,7 @@
 
 import bitset { BitSet }
 import ./captures { Capture, Captures }
+import ./mismatch { Furthest }
 import ./patterns { Expected, Pattern }
 import ./trees { Piece, Tree }
 
@@ -11,12 +12,13 @@ type Step { instruction: Size, piece: Size }
 // A fork's other branch, and how long the trail was at the fork.
 type Retry { step: Step, trail_size: Size }
 
-pub fn capture(pattern: Pattern, pieces: [Piece]) -> Captures? {
-  collect(pattern, pieces, try search(pattern, pieces))
+// Returns none if the pattern doesn't match, and then `furthest` has noted how far it got.
+pub fn capture(pattern: Pattern, pieces: [Piece], edit furthest: Furthest) -> Captures? {
+  collect(pattern, pieces, try search(pattern, pieces, edit furthest))
 }
 
 // Returns the `enter`, `leave` and `capture` steps of the preferred way to match.
-fn search(pattern: Pattern, pieces: [Piece]) -> List<Step>? {
+fn search(pattern: Pattern, pieces: [Piece], edit furthest: Furthest) -> List<Step>? {
   var step = Step { instruction: 0, piece: 0 }, trail = List<Step>(), retries = List<Retry>()
 
   // What can follow a fork depends only on the piece, so if it's reached there again, it has
@@ -25,8 +27,12 @@ fn search(pattern: Pattern, pieces: [Piece]) -> List<Step>? {
 
   while step.instruction < pattern.program.size {
     next: Step? = match pattern.program[step.instruction] {
-      :require_next(expected) => piece_after(expected, pieces, step.piece)
-        .map(piece => Step { instruction: step.instruction + 1, piece })
+      :require_next(expected) => if piece_after(expected, pieces, step.piece) is some(piece) {
+        Step { instruction: step.instruction + 1, piece }
+      } else {
+        furthest.note(step.piece, expected)
+        none
+      }
       :capture(_) | :enter(_) | :leave(_, _) => {
         trail.push(step)
         Step { ..step, instruction: step.instruction + 1 }

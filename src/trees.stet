@@ -41,6 +41,14 @@ pub fn Piece.text(self) -> Str {
   }
 }
 
+pub fn Piece.at(self) -> Position {
+  match self {
+    :token(token) => token.at
+    :open(group, _) => group.opened_at
+    :close(group) => group.closed_at
+  }
+}
+
 // A group that `flatten` is inside, with the index of its opening piece and the trees after it.
 type Entered { group: read Group, start: Size, after: [Tree] }
 

@@ -1,0 +1,57 @@
+// The furthest point that matching reached, and what would have let it go on.
+
+import ./patterns { Expected }
+import ./trees { Piece, Position }
+
+// The index of the furthest piece at which a way of matching failed, and what was wanted there.
+pub data Furthest { piece: Size = 0, expected: Set<Expected> = Set() }
+
+pub fn Furthest.note(edit self, piece: Size, expected: Expected) {
+  if piece < @piece { return }
+  if piece > @piece {
+    @piece = piece
+    @expected.clear()
+  }
+
+  @expected.add(expected)
+}
+
+pub data Mismatch {
+  // How many tokens and brackets come before the point.
+  index: Size,
+  // The token or bracket that's there, or none at the end of the input.
+  found: Text?,
+  // Where it is. At the end of the input this is where the last one is, or none if it's empty.
+  at: Position?,
+  expected: List<Expected>,
+}
+
+pub fn Furthest.report(self, pieces: [Piece]) -> Mismatch {
+  found = pieces.get(@piece)
+  Mismatch {
+    index: @piece,
+    found: found.map(piece => "{piece.text()}"),
+    at: (found else pieces.last()).map(piece => piece.at()),
+    expected: @expected.keys(),
+  }
+}
+
+Mismatch is Shown {
+  fn text(self) -> Text {
+    if @expected.is_empty() { return "there are no patterns to match" }
+    wanted = @expected.map(describe).join(" or ")
+    at = @at else return "expected {wanted}, but the input is empty"
+    found = @found else return "{at}: expected {wanted} after this, but the input ends"
+    "{at}: expected {wanted}, but found `{found}`"
+  }
+}
+
+fn describe(expected: Expected) -> Text {
+  match expected {
+    :token(_, text) => "`{text}`"
+    :any_tree => "any token or group"
+    :open(bracket) => "`{bracket.opener}`"
+    :close(bracket) => "`{bracket.closer}`"
+    :end_of_input => "the end of the input"
+  }
+}
