@@ -3,7 +3,12 @@
 
 pub module
 
+import ./src/captures
 import ./src/lexer
+import ./src/matcher
+import ./src/mismatch { Furthest }
+import ./src/patterns
+import ./src/refusal
 import ./src/trees
 
 pub type Position = trees.Position
@@ -16,6 +21,15 @@ pub type Tree = trees.Tree
 pub type TextError = lexer.TextError
 pub type TextProblem = lexer.TextProblem
 
+pub type Pattern = patterns.Pattern
+pub type Refusal = refusal.Refusal
+pub type Reason = refusal.Reason
+
+pub type Capture = captures.Capture
+pub type Captures = captures.Captures
+pub type Mismatch = mismatch.Mismatch
+pub type Expected = patterns.Expected
+
 // Splits text into words, numbers, "strings" and symbols, nested by (), [] and {}. `source` names
 // the text in each position. Lines and columns count from 1, and offsets count bytes from 0.
 pub fn tokenize(text: Str, source: Str = "input") -> List<Tree> fails TextError {
@@ -24,3 +38,10 @@ pub fn tokenize(text: Str, source: Str = "input") -> List<Tree> fails TextError 
 
 // Writes trees on one line, for people to read.
 pub fn render(input: [Tree]) -> Text { trees.render(input) }
+
+// Matches one pattern against all of the input, for a caller that needs no template.
+pub fn capture(pattern: Pattern, input: [Tree]) -> Captures fails Mismatch {
+  pieces = trees.flatten(input)
+  var furthest = Furthest {}
+  matcher.capture(pattern, pieces, edit furthest) else fail furthest.report(pieces)
+}

@@ -7,8 +7,8 @@ import ./trees { Bracket, Kind, Tree }
 pub type Pattern {
   // How many repetitions each hole is inside. A hole's number is its place in this map.
   pub readonly depths: Map<Text, Size>,
-  pub readonly program: List<Instruction>,
-  pub readonly fork_count: Size,
+  internal readonly program: List<Instruction>,
+  internal readonly fork_count: Size,
 }
 
 // What a pattern needs next.

@@ -1,0 +1,145 @@
+// Compares the matcher with a plain one that lists every way to read the input.
+
+import random
+import tokenpatterns {
+  Bracket, Capture, Captures, Expected, Pattern, Refusal, Tree, capture, tokenize,
+}
+import ./shapes { Repeat, Shape, hole_names, random_input, random_shapes, spell }
+
+// A way to read the first `used` trees.
+data Reading { used: Int, captures: Captures = Map() }
+
+// The trees of one group, and how many tokens and brackets of the whole input come before them.
+data Level { trees: [Tree], base: Int }
+
+type Misses = List<(Int, Expected)>
+
+fn weight(trees: [Tree]) -> Int {
+  trees.sum(tree => if tree is :group(group) { 2 + weight(group.items) } else { 1 })
+}
+
+fn Level.index(self, at: Int) -> Int { @base + weight(@trees[..at]) }
+
+// Every reading of the shapes that starts at `at`, the preferred ones first.
+fn readings(shapes: [Shape], level: Level, at: Int, edit misses: Misses) -> List<Reading> {
+  if shapes.is_empty() { return [Reading { used: at }] }
+  var all = List<Reading>()
+  for head in readings_of_one(shapes[0], level, at, edit misses) {
+    for tail in readings(shapes[1..], level, head.used, edit misses) {
+      var captures = copy head.captures
+      for name, captured in tail.captures { captures[name] = captured }
+      all.push(Reading { used: tail.used, captures })
+    }
+  }
+
+  all
+}
+
+fn readings_of_one(shape: Shape, level: Level, at: Int, edit misses: Misses) -> List<Reading> {
+  next = level.trees.get(at)
+  wanted: Expected = match shape {
+    :word(text) => {
+      if next is some(:token(token)) and token.text == text { return [Reading { used: at + 1 }] }
+      :token(if text == "," { :symbol } else { :word }, text)
+    }
+    :hole(name) => {
+      if next is some(tree) {
+        var captures = Captures()
+        captures[name] = :one(tree)
+        return [Reading { used: at + 1, captures }]
+      }
+
+      :any_tree
+    }
+    :square(body) => {
+      if next is some(:group(group)) and group.bracket == :square {
+        inside = Level { trees: group.items, base: level.index(at) + 1 }
+        whole = whole_readings(body, inside, :close(:square), edit misses)
+        return whole.map(reading => Reading { used: at + 1, captures: reading.captures })
+      }
+
+      :open(Bracket.square)
+    }
+    :repeat(repeat) => {
+      all = more_rounds(repeat, [], level, at, edit misses)
+      return all.map(reading => {
+        if reading.used == at and repeat.mark != "+" { gather(repeat, [], at) } else { reading }
+      })
+    }
+  }
+
+  misses.push((level.index(at), wanted))
+  []
+}
+
+fn more_rounds(
+  repeat: Repeat,
+  done: [Reading],
+  level: Level,
+  at: Int,
+  edit misses: Misses,
+) -> List<Reading> {
+  var shorter = List<Reading>(), longer = List<Reading>()
+  if repeat.mark != "+" or done.size > 0 { shorter.push(gather(repeat, done, at)) }
+  if repeat.mark != "?" or done.size == 0 {
+    var next_round = copy repeat.body
+    if repeat.has_comma and done.size > 0 { next_round.insert(0, :word(",")) }
+    for round in readings(next_round, level, at, edit misses) {
+      longer += more_rounds(repeat, done + [round], level, round.used, edit misses)
+    }
+  }
+
+  is_bare = repeat.body is [:hole(_)] and not repeat.has_comma and repeat.mark != "?"
+  if is_bare { shorter + longer } else { longer + shorter }
+}
+
+fn gather(repeat: Repeat, rounds: [Reading], used: Int) -> Reading {
+  var captures = Captures()
+  for name in hole_names(repeat.body) {
+    captures[name] =
+      Capture.many(rounds.map(round => round.captures.get(name) else panic("{name}")))
+  }
+
+  Reading { used, captures }
+}
+
+fn whole_readings(
+  shapes: [Shape],
+  level: Level,
+  end: Expected,
+  edit misses: Misses,
+) -> List<Reading> {
+  all = readings(shapes, level, 0, edit misses)
+  for reading in all {
+    if reading.used < level.trees.size { misses.push((level.index(reading.used), end)) }
+  }
+
+  all.filter(reading => reading.used == level.trees.size)
+}
+
+test "captures and mismatches agree with a plain matcher" (seed: u32) {
+  var rng = random.new(seed)
+  for _ in 0..20 {
+    var holes = 0
+    shapes = random_shapes(edit rng, 1 + rng.below(3), edit holes)
+    pattern = Pattern(tokenize(spell(shapes))) catch Refusal { reason: :endless_repetition, .. } {
+      continue
+    }
+
+    input = tokenize(random_input(edit rng, shapes))
+
+    // The plain matcher takes exponential time, so it only gets the start of a long input.
+    level = Level { trees: input.first_items(7), base: 0 }
+    var misses = Misses()
+    all = whole_readings(shapes, level, :end_of_input, edit misses)
+    captures = capture(pattern, level.trees) catch mismatch {
+      expect all.is_empty()
+      expect misses.map(miss => miss.0).max() == mismatch.index
+      wanted = misses.filter(miss => miss.0 == mismatch.index).map(miss => miss.1)
+      expect Set.of(mismatch.expected) == Set.of(wanted)
+      continue
+    }
+
+    expect all.first()?.captures == captures
+  }
+}
