@@ -9,6 +9,7 @@ import ./src/matcher
 import ./src/mismatch { Furthest }
 import ./src/patterns
 import ./src/refusal
+import ./src/rules
 import ./src/trees
 
 pub type Position = trees.Position
@@ -22,8 +23,10 @@ pub type TextError = lexer.TextError
 pub type TextProblem = lexer.TextProblem
 
 pub type Pattern = patterns.Pattern
+pub type Rule = rules.Rule
 pub type Refusal = refusal.Refusal
 pub type Reason = refusal.Reason
+pub type TooShallow = refusal.TooShallow
 
 pub type Capture = captures.Capture
 pub type Captures = captures.Captures

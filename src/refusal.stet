@@ -14,6 +14,12 @@ pub type Reason =
   | nested_too_deep
   | duplicate_hole(Text)
   | endless_repetition
+  | unknown_hole(Text)
+  | too_shallow(TooShallow)
+  | nothing_repeats
+
+// How many repetitions a hole is inside in the pattern, and in the template.
+pub data TooShallow { name: Text, captured_at: Int, used_at: Int }
 
 pub data Refusal { at: Position, reason: Reason }
 
@@ -33,5 +39,11 @@ fn explain(reason: Reason) -> Text {
     :duplicate_hole(name) => "the pattern already has a hole named `${name}`"
     :endless_repetition =>
       "this repetition has no separator and its body can match nothing, so it could repeat forever"
+    :unknown_hole(name) => "the pattern has no hole named `${name}`"
+    :too_shallow(hole) => {
+      captured = hole.captured_at.with_noun("repetition", "repetitions")
+      "`${hole.name}` is captured inside {captured}, but used inside only {hole.used_at}"
+    }
+    :nothing_repeats => "no capture in this repetition repeats at this depth"
   }
 }
