@@ -4,6 +4,7 @@
 pub module
 
 import ./src/captures
+import ./src/filling
 import ./src/lexer
 import ./src/matcher
 import ./src/mismatch { Furthest }
@@ -33,6 +34,11 @@ pub type Captures = captures.Captures
 pub type Mismatch = mismatch.Mismatch
 pub type Expected = patterns.Expected
 
+pub type Expansion = rules.Expansion
+pub type FillError = filling.FillError
+pub type FillProblem = filling.FillProblem
+pub type Length = filling.Length
+
 // Splits text into words, numbers, "strings" and symbols, nested by (), [] and {}. `source` names
 // the text in each position. Lines and columns count from 1, and offsets count bytes from 0.
 pub fn tokenize(text: Str, source: Str = "input") -> List<Tree> fails TextError {
@@ -41,6 +47,12 @@ pub fn tokenize(text: Str, source: Str = "input") -> List<Tree> fails TextError 
 
 // Writes trees on one line, for people to read.
 pub fn render(input: [Tree]) -> Text { trees.render(input) }
+
+// Fills the template of the first rule whose pattern matches all of the input. If none does, the
+// Mismatch has the furthest point that any of them reached.
+pub fn expand(choices: [Rule], input: [Tree]) -> Expansion fails Mismatch | FillError {
+  rules.expand(choices, input)
+}
 
 // Matches one pattern against all of the input, for a caller that needs no template.
 pub fn capture(pattern: Pattern, input: [Tree]) -> Captures fails Mismatch {
