@@ -29,6 +29,8 @@ pub data Holes { first: Size, end: Size }
 pub data Fork { number: Size, preferred: Size, fallback: Size }
 
 pub fn Pattern.new(trees: [Tree]) -> Pattern fails Refusal {
+  claim if succeeds { has_depths(syntax.parse(trees), result.depths, 0) }
+
   var pattern = Pattern { depths: Map(), program: [], fork_count: 0 }
   pattern.compile(syntax.parse(trees), 0)
   pattern.program.push(:require_next(:end_of_input))
@@ -36,7 +38,14 @@ pub fn Pattern.new(trees: [Tree]) -> Pattern fails Refusal {
 }
 
 fn Pattern.compile(edit self, elements: [Element], depth: Size) fails Refusal {
-  for element in elements {
+  claim if succeeds { has_depths(elements, @depths, depth) }
+  claim keeps_depths(old @depths, @depths)
+
+  for index, element in elements {
+    invariant has_depths(elements[..index], @depths, depth)
+    invariant keeps_depths(old @depths, @depths)
+
+    spec before = @depths
     match element {
       :literal(token) => @program.push(:require_next(:token(token.kind, token.text)))
       :hole(hole) => {
@@ -55,6 +64,8 @@ fn Pattern.compile(edit self, elements: [Element], depth: Size) fails Refusal {
       }
       :repetition(inner) => @compile_repetition(inner, depth)
     }
+
+    proof depths_stay_right(elements[..index], before, @depths, depth)
   }
 }
 
@@ -68,6 +79,9 @@ fn Pattern.compile(edit self, elements: [Element], depth: Size) fails Refusal {
 //          jump to body
 //   exit:  leave
 fn Pattern.compile_repetition(edit self, repetition: Repetition, depth: Size) fails Refusal {
+  claim if succeeds { has_depths(repetition.body, @depths, depth + 1) }
+  claim keeps_depths(old @depths, @depths)
+
   if could_repeat_forever(repetition) {
     fail Refusal { at: repetition.at, reason: :endless_repetition }
   }
@@ -120,4 +134,36 @@ fn can_be_empty(elements: [Element]) -> Bool {
     element => element is :repetition(inner)
       and (inner.mark != :one_or_more or can_be_empty(inner.body))
   )
+}
+
+// `depths` has each hole, with the number of repetitions that it's inside.
+pub spec fn has_depths(elements: [Element], depths: Map<Text, Size>, level: Int) -> Bool {
+  every element in elements {
+    match element {
+      :literal(_) => true
+      :hole(hole) => depths.get(hole.name) is some(depth) and depth == level
+      :brackets(inner) => has_depths(inner.body, depths, level)
+      :repetition(inner) => has_depths(inner.body, depths, level + 1)
+    }
+  }
+}
+
+spec fn keeps_depths(before: Map<Text, Size>, after: Map<Text, Size>) -> Bool {
+  every name, depth in before { after.get(name) == depth }
+}
+
+proof fn depths_stay_right(
+  elements: [Element],
+  before: Map<Text, Size>,
+  after: Map<Text, Size>,
+  level: Int,
+) {
+  require has_depths(elements, before, level), keeps_depths(before, after)
+  claim has_depths(elements, after, level)
+
+  if elements.last() is some(last) {
+    depths_stay_right(elements[..elements.size - 1], before, after, level)
+    if last is :brackets(inner) { depths_stay_right(inner.body, before, after, level) }
+    if last is :repetition(inner) { depths_stay_right(inner.body, before, after, level + 1) }
+  }
 }

@@ -12,9 +12,23 @@ import ./templates
 import ./trees { Tree, flatten }
 
 pub type Rule { pub readonly pattern: Pattern, template: List<Element> }
+  claim templates.is_deep_enough(@template, @pattern.depths, 0)
 
 // Defines a rule from tokens, such as those of a definition in the caller's own language.
 pub fn Rule.new(pattern: [Tree], template: [Tree]) -> Rule fails Refusal {
+  claim if succeeds {
+    patterns.has_depths(syntax.parse(pattern), result.pattern.depths, 0)
+  }
+
+  claim if succeeds { result.template == syntax.parse(template) }
+
+  // A template is never refused unless it disagrees with its pattern.
+  claim if Pattern(pattern) returns checked and syntax.parse(template) returns parsed {
+    succeeds
+      == (templates.is_deep_enough(parsed, checked.depths, 0)
+        and templates.is_driven(parsed, checked.depths, 0))
+  }
+
   compiled = Pattern(pattern)
   elements = syntax.parse(template)
   templates.check_against(elements, compiled.depths, 0)

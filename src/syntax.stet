@@ -28,12 +28,22 @@ type Reader { rest: [Tree] }
 pub fn parse(trees: [Tree]) -> List<Element> fails Refusal { parse_nested(trees, 0) }
 
 fn parse_nested(trees: [Tree], nesting: Int) -> List<Element> fails Refusal {
+  require nesting <= max_nesting
+  decreases (max_nesting - nesting, 1)
+  claim terminates
+
   var elements = List<Element>(), reader = Reader { rest: trees }
+
+  // allow(deep-input): `one_deeper` refuses anything past `max_nesting`.
   while not reader.rest.is_empty() { elements.push(reader.eat_element(nesting)) }
   elements
 }
 
 fn Reader.eat_element(edit self, nesting: Int) -> Element fails Refusal {
+  require nesting <= max_nesting, not @rest.is_empty()
+  decreases (max_nesting - nesting, 0)
+  claim if succeeds { @rest.size < old @rest.size }
+
   if @eat_literal() is some(token) { return :literal(token) }
 
   // What isn't a literal is a group, or starts with a `$`.

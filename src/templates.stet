@@ -6,6 +6,8 @@ import ./syntax { Element }
 // `depths` has the depth of each of the pattern's holes, and `level` is how many of the template's
 // repetitions the elements are inside.
 pub fn check_against(elements: [Element], depths: Map<Text, Size>, level: Int) fails Refusal {
+  claim succeeds == (is_deep_enough(elements, depths, level) and is_driven(elements, depths, level))
+
   for element in elements {
     match element {
       :literal(_) => {}
@@ -31,6 +33,8 @@ pub fn check_against(elements: [Element], depths: Map<Text, Size>, level: Int) f
 }
 
 fn has_deeper_hole(elements: [Element], depths: Map<Text, Size>, level: Int) -> Bool {
+  claim result == any_hole_is_deeper(elements, depths, level)
+
   for element in elements {
     is_found = match element {
       :literal(_) => false
@@ -43,4 +47,39 @@ fn has_deeper_hole(elements: [Element], depths: Map<Text, Size>, level: Int) -> 
   }
 
   false
+}
+
+// Each hole is one of the pattern's, and is inside at least as many repetitions as it is there.
+pub spec fn is_deep_enough(elements: [Element], depths: Map<Text, Size>, level: Int) -> Bool {
+  every element in elements {
+    match element {
+      :literal(_) => true
+      :hole(hole) => depths.get(hole.name) is some(depth) and depth <= level
+      :brackets(inner) => is_deep_enough(inner.body, depths, level)
+      :repetition(inner) => is_deep_enough(inner.body, depths, level + 1)
+    }
+  }
+}
+
+// Each repetition has a capture to step through.
+pub spec fn is_driven(elements: [Element], depths: Map<Text, Size>, level: Int) -> Bool {
+  every element in elements {
+    match element {
+      :literal(_) | :hole(_) => true
+      :brackets(inner) => is_driven(inner.body, depths, level)
+      :repetition(inner) =>
+        any_hole_is_deeper(inner.body, depths, level) and is_driven(inner.body, depths, level + 1)
+    }
+  }
+}
+
+pub spec fn any_hole_is_deeper(elements: [Element], depths: Map<Text, Size>, level: Int) -> Bool {
+  any element in elements {
+    match element {
+      :literal(_) => false
+      :hole(hole) => depths.get(hole.name) is some(depth) and depth > level
+      :brackets(inner) => any_hole_is_deeper(inner.body, depths, level)
+      :repetition(inner) => any_hole_is_deeper(inner.body, depths, level)
+    }
+  }
 }
