@@ -2,7 +2,7 @@
 
 import ./captures { Capture, Captures }
 import ./syntax { Element, Hole, Repetition }
-import ./trees { Group, Position, Tree }
+import ./trees { Group, Position, Token, Tree }
 
 // How many items a capture has, in the round that was being filled.
 pub data Length { name: Text, size: Size }
@@ -27,9 +27,18 @@ FillError is Shown {
 }
 
 // `rounds` says which round each enclosing repetition is in, the outermost first.
-pub fn fill(elements: [Element], captures: Captures, rounds: [Size], edit output: List<Tree>)
+pub fn fill(elements: [Element], captures: Captures, rounds: [Int], edit output: List<Tree>)
     fails FillError {
-  for element in elements {
+  claim if succeeds { is_even(elements, captures, rounds) }
+  claim if succeeds {
+    tokens_of(output) == tokens_of(old output) + tokens_due(elements, captures, rounds)
+  }
+
+  for index, element in elements {
+    invariant is_even(elements[..index], captures, rounds)
+    invariant tokens_of(output)
+      == tokens_of(old output) + tokens_due(elements[..index], captures, rounds)
+
     match element {
       :literal(token) => output.push(:token(token))
       :hole(hole) => {
@@ -46,30 +55,56 @@ pub fn fill(elements: [Element], captures: Captures, rounds: [Size], edit output
           closed_at: inner.closed_at,
         }))
       }
-      :repetition(inner) => for round in 0..round_count(inner, captures, rounds) {
-        if round > 0 and inner.separator is some(token) { output.push(:token(token)) }
-        fill(inner.body, captures, rounds + [round], edit output)
-      }
+      :repetition(inner) => fill_rounds(inner, captures, rounds, edit output)
     }
+  }
+}
+
+fn fill_rounds(repetition: Repetition, captures: Captures, rounds: [Int], edit output: List<Tree>)
+    fails FillError {
+  spec count = longest(repetition.body, captures, rounds)
+
+  claim if succeeds { all_have_length(repetition.body, captures, rounds, count) }
+  claim if succeeds {
+    every round in 0..count { is_even(repetition.body, captures, rounds + [round]) }
+  }
+
+  claim if succeeds {
+    tokens_of(output)
+      == tokens_of(old output) + tokens_of_rounds(repetition, captures, rounds, count)
+  }
+
+  for round in 0..round_count(repetition, captures, rounds) {
+    invariant every done in 0..round { is_even(repetition.body, captures, rounds + [done]) }
+    invariant tokens_of(output)
+      == tokens_of(old output) + tokens_of_rounds(repetition, captures, rounds, round)
+
+    if round > 0 and repetition.separator is some(token) { output.push(:token(token)) }
+    fill(repetition.body, captures, rounds + [round], edit output)
   }
 }
 
 // The part of a hole's capture that belongs to these rounds. Once it's down to one tree, deeper
 // repetitions all get that tree.
-fn current(hole: Hole, captures: Captures, rounds: [Size]) -> read Capture {
+fn current(hole: Hole, captures: Captures, rounds: [Int]) -> read Capture {
   from captures
+  claim part_of(captures, hole.name, rounds) is some(wanted) and wanted == result
 
   var part: read Capture =
     captures.get(hole.name) else panic("a template's holes are its pattern's")
-  for round in rounds {
-    :many(items) = part else break
-    part = items[round]
+  for index, round in rounds {
+    invariant part_of(captures, hole.name, rounds[..index]) is some(wanted) and wanted == part
+
+    if part is :many(items) { part = items[round] }
   }
 
   part
 }
 
-fn round_count(repetition: Repetition, captures: Captures, rounds: [Size]) -> Size fails FillError {
+fn round_count(repetition: Repetition, captures: Captures, rounds: [Int]) -> Size fails FillError {
+  claim if succeeds { result == longest(repetition.body, captures, rounds) }
+  claim if succeeds { all_have_length(repetition.body, captures, rounds, result) }
+
   lengths = lengths_in(repetition.body, captures, rounds)
   first = lengths.first() else panic("a repetition has a capture that repeats")
   problem: FillProblem = if lengths.first_where(length => length.size != first.size)
@@ -87,9 +122,14 @@ fn round_count(repetition: Repetition, captures: Captures, rounds: [Size]) -> Si
 }
 
 // The length of each capture in the elements that's still a list in these rounds.
-fn lengths_in(elements: [Element], captures: Captures, rounds: [Size]) -> List<Length> {
+fn lengths_in(elements: [Element], captures: Captures, rounds: [Int]) -> List<Length> {
+  claim result.map(length => Int(length.size)) == sizes_in(elements, captures, rounds)
+
   var lengths = List<Length>()
-  for element in elements {
+  for index, element in elements {
+    invariant lengths.map(length => Int(length.size))
+      == sizes_in(elements[..index], captures, rounds)
+
     match element {
       :literal(_) => {}
       :hole(hole) => if current(hole, captures, rounds) is :many(items) {
@@ -101,4 +141,109 @@ fn lengths_in(elements: [Element], captures: Captures, rounds: [Size]) -> List<L
   }
 
   lengths
+}
+
+// The rest of this file says what filling has to do, for the claims above.
+
+// A capture's item for each of the rounds in turn, for as long as it's a list.
+pub spec fn part_of(captures: Captures, name: Text, rounds: [Int]) -> Capture? {
+  round = rounds.last() else return captures.get(name)
+  outer = part_of(captures, name, rounds[..rounds.size - 1])
+  if outer is some(:many(items)) { items.get(round) } else { outer }
+}
+
+// The size of each list that the elements' holes stand for in these rounds.
+pub spec fn sizes_in(elements: [Element], captures: Captures, rounds: [Int]) -> [Int] {
+  last = elements.last() else return []
+  before = sizes_in(elements[..elements.size - 1], captures, rounds)
+  match last {
+    :literal(_) => before
+    :hole(hole) => if part_of(captures, hole.name, rounds) is some(:many(items)) {
+      before + [items.size]
+    } else {
+      before
+    }
+    :brackets(inner) => before + sizes_in(inner.body, captures, rounds)
+    :repetition(inner) => before + sizes_in(inner.body, captures, rounds)
+  }
+}
+
+pub spec fn longest(elements: [Element], captures: Captures, rounds: [Int]) -> Int {
+  largest(sizes_in(elements, captures, rounds))
+}
+
+pub spec fn largest(sizes: [Int]) -> Int {
+  claim every size in sizes { size <= result }
+  claim sizes.is_empty() or any size in sizes { size == result }
+
+  last = sizes.last() else return 0
+  if sizes.size == 1 { last } else { max(largest(sizes[..sizes.size - 1]), last) }
+}
+
+pub spec fn all_have_length(
+  elements: [Element],
+  captures: Captures,
+  rounds: [Int],
+  length: Int,
+) -> Bool {
+  every size in sizes_in(elements, captures, rounds) { size == length }
+}
+
+// In every round of every repetition, the lists that are repeated together have one length.
+pub spec fn is_even(elements: [Element], captures: Captures, rounds: [Int]) -> Bool {
+  every element in elements {
+    match element {
+      :literal(_) | :hole(_) => true
+      :brackets(inner) => is_even(inner.body, captures, rounds)
+      :repetition(inner) => {
+        count = longest(inner.body, captures, rounds)
+        all_have_length(inner.body, captures, rounds, count)
+          and every round in 0..count { is_even(inner.body, captures, rounds + [round]) }
+      }
+    }
+  }
+}
+
+// The tokens in some trees, in reading order, each with its position.
+pub spec fn tokens_of(trees: [Tree]) -> [Token] {
+  last = trees.last() else return []
+  tokens_of(trees[..trees.size - 1]) + match last {
+    :token(token) => [token]
+    :group(group) => tokens_of(group.items)
+  }
+}
+
+// The tokens that a template calls for, if each repetition goes on to the end of its longest list.
+pub spec fn tokens_due(elements: [Element], captures: Captures, rounds: [Int]) -> [Token] {
+  last = elements.last() else return []
+  before = tokens_due(elements[..elements.size - 1], captures, rounds)
+  match last {
+    :literal(token) => before + [token]
+    :hole(hole) => if part_of(captures, hole.name, rounds) is some(:one(tree)) {
+      before + tokens_of([tree])
+    } else {
+      before
+    }
+    :brackets(inner) => before + tokens_due(inner.body, captures, rounds)
+    :repetition(inner) =>
+      before + tokens_of_rounds(inner, captures, rounds, longest(inner.body, captures, rounds))
+  }
+}
+
+// The tokens of a repetition's first `count` rounds, with separators between them.
+pub spec fn tokens_of_rounds(
+  repetition: Repetition,
+  captures: Captures,
+  rounds: [Int],
+  count: Int,
+) -> [Token] {
+  if count <= 0 { return [] }
+  before = tokens_of_rounds(repetition, captures, rounds, count - 1)
+  separated = if count > 1 and repetition.separator is some(token) {
+    before + [token]
+  } else {
+    before
+  }
+
+  separated + tokens_due(repetition.body, captures, rounds + [count - 1])
 }
