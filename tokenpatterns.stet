@@ -7,7 +7,7 @@ import ./src/captures
 import ./src/filling
 import ./src/lexer
 import ./src/matcher
-import ./src/mismatch { Furthest }
+import ./src/mismatch
 import ./src/patterns
 import ./src/refusal
 import ./src/rules
@@ -57,6 +57,8 @@ pub fn expand(choices: [Rule], input: [Tree]) -> Expansion fails Mismatch | Fill
 // Matches one pattern against all of the input, for a caller that needs no template.
 pub fn capture(pattern: Pattern, input: [Tree]) -> Captures fails Mismatch {
   pieces = trees.flatten(input)
-  var furthest = Furthest {}
-  matcher.capture(pattern, pieces, edit furthest) else fail furthest.report(pieces)
+  match matcher.attempt(pattern, pieces) {
+    :matched(captured) => captured
+    :missed(furthest) => fail furthest.report(pieces)
+  }
 }

@@ -12,9 +12,12 @@ type Step { instruction: Size, piece: Size }
 // A fork's other branch, and how long the trail was at the fork.
 type Retry { step: Step, trail_size: Size }
 
-// Returns none if the pattern doesn't match, and then `furthest` has noted how far it got.
-pub fn capture(pattern: Pattern, pieces: [Piece], edit furthest: Furthest) -> Captures? {
-  collect(pattern, pieces, try search(pattern, pieces, edit furthest))
+pub type Attempt = matched(Captures) | missed(Furthest)
+
+pub fn attempt(pattern: Pattern, pieces: [Piece]) -> Attempt {
+  var furthest = Furthest {}
+  trail = search(pattern, pieces, edit furthest) else return :missed(furthest)
+  :matched(collect(pattern, pieces, trail))
 }
 
 // Returns the `enter`, `leave` and `capture` steps of the preferred way to match.

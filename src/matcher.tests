@@ -4,8 +4,7 @@ import ./trees { Position, Token, flatten }
 fn outcome(pattern_text: Str, input_text: Str) -> Text {
   pattern = Pattern(tokenize(pattern_text, "pattern")) catch e { return "{e}" }
   input = tokenize(input_text, "input") catch e { return "{e}" }
-  var furthest = Furthest {}
-  captures = capture(pattern, flatten(input), edit furthest) else return "no match"
+  :matched(captures) = attempt(pattern, flatten(input)) else return "no match"
   captures.map((name, captured) => "{name}={captured}").join(" ")
 }
 
@@ -38,8 +37,7 @@ test outcome {
 test "a token matches by its kind as well as its text" {
   at = Position { source: Frozen.of("input"), line: 1, column: 1, offset: 0 }
   input: List<Tree> = [:token(Token { kind: :string, text: "if", at })]
-  var furthest = Furthest {}
-  expect capture(Pattern(tokenize("if", "pattern")), flatten(input), edit furthest) is none
+  expect attempt(Pattern(tokenize("if", "pattern")), flatten(input)) is :missed(_)
 }
 
 test "nested runs that can't match don't take exponential time" {

@@ -16,6 +16,14 @@ pub fn Furthest.note(edit self, piece: Size, expected: Expected) {
   @expected.add(expected)
 }
 
+pub fn Furthest.merge(edit self, take other: Furthest) {
+  if other.piece > @piece {
+    self = other
+  } else if other.piece == @piece {
+    @expected.add_all(other.expected)
+  }
+}
+
 pub data Mismatch {
   // How many tokens and brackets come before the point.
   index: Size,

@@ -7,8 +7,7 @@ fn complaint(pattern_text: Str, input_text: Str) -> Text {
   pattern = Pattern(tokenize(pattern_text, "pattern")) catch e { return "{e}" }
   input = tokenize(input_text, "t") catch e { return "{e}" }
   pieces = flatten(input)
-  var furthest = Furthest {}
-  if matcher.capture(pattern, pieces, edit furthest) is not none { return "a match" }
+  :missed(furthest) = matcher.attempt(pattern, pieces) else return "a match"
   "{furthest.report(pieces)}"
 }
 

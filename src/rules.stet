@@ -2,7 +2,7 @@
 
 import ./captures { Captures }
 import ./filling { FillError }
-import ./matcher
+import ./matcher { attempt }
 import ./mismatch { Furthest, Mismatch }
 import ./patterns { Pattern }
 import ./refusal { Refusal }
@@ -44,13 +44,60 @@ pub fn Rule.parse(pattern: Str, template: Str) -> Rule fails TextError | Refusal
 pub data Expansion { rule: Size, captures: Captures, output: List<Tree> }
 
 pub fn expand(rules: [Rule], input: [Tree]) -> Expansion fails Mismatch | FillError {
+  claim if succeeds {
+    result.rule < rules.size
+      and attempt(rules[result.rule].pattern, flatten(input)) is :matched(captured)
+      and identical(captured, result.captures)
+  }
+
+  claim if succeeds {
+    every earlier in rules[..result.rule] { attempt(earlier.pattern, flatten(input)) is :missed(_) }
+  }
+
+  claim if succeeds {
+    filling.is_even(rules[result.rule].template, result.captures, [])
+  }
+
+  claim if succeeds {
+    filling.tokens_of(result.output)
+      == filling.tokens_due(rules[result.rule].template, result.captures, [])
+  }
+
+  claim if fails Mismatch(mismatch) {
+    every rule in rules {
+      attempt(rule.pattern, flatten(input)) is :missed(reached) and reached.piece <= mismatch.index
+    }
+  }
+
+  claim if fails Mismatch(mismatch) {
+    rules.is_empty() or any rule in rules {
+      attempt(rule.pattern, flatten(input)) is :missed(reached) and reached.piece == mismatch.index
+    }
+  }
+
   pieces = flatten(input)
   var furthest = Furthest {}
   for index, rule in rules {
-    captures = matcher.capture(rule.pattern, pieces, edit furthest) else continue
-    var output = List<Tree>()
-    filling.fill(rule.template, captures, [], edit output)
-    return Expansion { rule: index, captures, output }
+    invariant every earlier in rules[..index] {
+      attempt(earlier.pattern, pieces) is :missed(reached) and reached.piece <= furthest.piece
+    }
+
+    invariant if index == 0 {
+      furthest.piece == 0
+    } else {
+      any earlier in rules[..index] {
+        attempt(earlier.pattern, pieces) is :missed(reached) and reached.piece == furthest.piece
+      }
+    }
+
+    match attempt(rule.pattern, pieces) {
+      :missed(reached) => furthest.merge(reached)
+      :matched(captures) => {
+        var output = List<Tree>()
+        filling.fill(rule.template, captures, [], edit output)
+        return Expansion { rule: index, captures, output }
+      }
+    }
   }
 
   fail furthest.report(pieces)
