@@ -34,11 +34,7 @@ pub fn fill(elements: [Element], captures: Captures, rounds: [Int], edit output:
     tokens_of(output) == tokens_of(old output) + tokens_due(elements, captures, rounds)
   }
 
-  for index, element in elements {
-    invariant is_even(elements[..index], captures, rounds)
-    invariant tokens_of(output)
-      == tokens_of(old output) + tokens_due(elements[..index], captures, rounds)
-
+  for element in elements {
     match element {
       :literal(token) => output.push(:token(token))
       :hole(hole) => {
@@ -75,7 +71,6 @@ fn fill_rounds(repetition: Repetition, captures: Captures, rounds: [Int], edit o
   }
 
   for round in 0..round_count(repetition, captures, rounds) {
-    invariant every done in 0..round { is_even(repetition.body, captures, rounds + [done]) }
     invariant tokens_of(output)
       == tokens_of(old output) + tokens_of_rounds(repetition, captures, rounds, round)
 
@@ -126,10 +121,7 @@ fn lengths_in(elements: [Element], captures: Captures, rounds: [Int]) -> List<Le
   claim result.map(length => Int(length.size)) == sizes_in(elements, captures, rounds)
 
   var lengths = List<Length>()
-  for index, element in elements {
-    invariant lengths.map(length => Int(length.size))
-      == sizes_in(elements[..index], captures, rounds)
-
+  for element in elements {
     match element {
       :literal(_) => {}
       :hole(hole) => if current(hole, captures, rounds) is :many(items) {

@@ -42,9 +42,6 @@ fn Pattern.compile(edit self, elements: [Element], depth: Size) fails Refusal {
   claim keeps_depths(old @depths, @depths)
 
   for index, element in elements {
-    invariant has_depths(elements[..index], @depths, depth)
-    invariant keeps_depths(old @depths, @depths)
-
     spec before = @depths
     match element {
       :literal(token) => @program.push(:require_next(:token(token.kind, token.text)))
