@@ -16,3 +16,15 @@ SPEC.md is a brief, so these were decided here.
 5. A captured token comes out as it went in, with its source position.
 6. When nothing matches, I'm shown the furthest point that any pattern reached.
 7. No pattern or input that my users write can crash my program, or make matching take exponential time.
+
+## Other rules
+- A pattern may name each hole only once. A template may use a hole many times, or never.
+- A pattern's `*` or `+` repetition is refused if it has no separator and its body can match nothing.
+- A `*` or `?` repetition that matched no tokens has no rounds, so `$($($x),*);*` reads empty input as no rows, and not as one empty row.
+- A separator is never trailing. To allow one, add `$(,)?`.
+- A `?` repetition can't have a separator.
+- `$($x)+*` is refused as ambiguous. Write `$($x)$+*` for a separator, or `$($x)+ $*` for a star after the list.
+- Filling fails if a template's `+` repetition gets no rounds, or its `?` gets more than one.
+- "Furthest" goes by reading order, and not by source position. If rules tie, the mismatch lists what each expected.
+- Tokens that come from a template have the template's positions.
+- `tokenize` knows double-quoted strings with backslash escapes, and no comments. A symbol is one character, or one of `... .. :: := == != <= >= => -> && || += -= *= /=`.
