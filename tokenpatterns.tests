@@ -17,6 +17,7 @@ test rewrite {
   "$($k: [$($v)*])*", "$($($k.$v),*);*", "a: [1 2] b: [3]" => "a . 1, a . 2; b . 3"
   "[$($a)*] [$($b)*]", "$(($a $b))*", "[1 2] [x y]"        => "(1 x) (2 y)"
   "[$($a)*] [$($b)*]", "$($b)* $($a)*", "[1 2] [x]"        => "x 1 2"
+  "$($x)*= $y", "$($x),+= $y", "a b = 1"                   => "a, b = 1"
   "$a $b", "$b $a $$", "$ b"                               => "b $ $"
 }
 

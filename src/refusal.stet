@@ -10,6 +10,7 @@ pub type Reason =
   | stray_dollar
   | missing_mark
   | ambiguous_marks
+  | joined_mark
   | separator_on_optional
   | nested_too_deep
   | duplicate_hole(Text)
@@ -34,6 +35,7 @@ fn explain(reason: Reason) -> Text {
       "this repetition needs `*`, `+` or `?` after it, or one separator and then that"
     :ambiguous_marks =>
       "either of these marks could end the repetition; put `$` before the one that's a plain token"
+    :joined_mark => "this mark runs into the symbol after it; put a space before the `=`"
     :separator_on_optional => "a `?` repetition has at most one round, so it can't have a separator"
     :nested_too_deep => "brackets and repetitions are nested more than {max_nesting} deep"
     :duplicate_hole(name) => "the pattern already has a hole named `${name}`"

@@ -24,5 +24,7 @@ test "a repetition needs a capture that says how many rounds it has" {
 test "a refusal says where the mistake is" {
   expect verdict("$x", "$($y)*") == "template:1:3: the pattern has no hole named `$y`"
   expect verdict("$x $x", "") == "pattern:1:4: the pattern already has a hole named `$x`"
+  expect verdict("$($x)+=> $y", "")
+    == "pattern:1:6: this mark runs into the symbol after it; put a space before the `=`"
   expect verdict("$x", "a (") == "template:1:3: this `(` is never closed"
 }

@@ -22,8 +22,9 @@ pub table Mark | symbol: Str {
   zero_or_one  | "?"
 }
 
-// The trees of one group that haven't been parsed yet.
-type Reader { rest: [Tree] }
+// The trees of one group that haven't been parsed yet. `split_off` is the `=` of a `*=` or a `+=`
+// whose first half has just been read as a mark.
+type Reader { rest: [Tree], split_off: Token? = none }
 
 pub fn parse(trees: [Tree]) -> List<Element> fails Refusal { parse_nested(trees, 0) }
 
@@ -34,8 +35,12 @@ fn parse_nested(trees: [Tree], nesting: Int) -> List<Element> fails Refusal {
 
   var elements = List<Element>(), reader = Reader { rest: trees }
 
-  // allow(deep-input): `one_deeper` refuses anything past `max_nesting`.
-  while not reader.rest.is_empty() { elements.push(reader.eat_element(nesting)) }
+  while not reader.rest.is_empty() {
+    // allow(deep-input): `one_deeper` refuses anything past `max_nesting`.
+    elements.push(reader.eat_element(nesting))
+    if reader.split_off.take() is some(token) { elements.push(:literal(token)) }
+  }
+
   elements
 }
 
@@ -93,7 +98,12 @@ fn Reader.eat_literal(edit self) -> Token? {
 
 // Consumes the separator and the mark that follow the repetition at `at`.
 fn Reader.eat_ending(edit self, at: Position) -> (Token?, Mark) fails Refusal {
-  separator = if leading_mark(@rest) is none { @eat_literal() } else { none }
+  // A `*=` or a `+=` is a separator if a mark comes after it.
+  is_at_mark = leading_mark(@rest) is not none
+    or (joined_mark(@rest) is not none and leading_mark(@rest[1..]) is none)
+  separator = if is_at_mark { none } else { @eat_literal() }
+  if @eat_joined_mark() is some(joined) { return (separator, joined) }
+
   mark = leading_mark(@rest) else fail Refusal { at, reason: :missing_mark }
   mark_at = @rest[0].at()
   @rest = @rest[1..]
@@ -107,6 +117,28 @@ fn Reader.eat_ending(edit self, at: Position) -> (Token?, Mark) fails Refusal {
   }
 
   (separator, mark)
+}
+
+// `tokenize` makes one token of the `*=` in `$($x)*= $y`, since it can't tell a pattern from input.
+// This consumes it as a mark and an `=`.
+fn Reader.eat_joined_mark(edit self) -> Mark? fails Refusal {
+  mark = try joined_mark(@rest)
+  at = @rest[0].at()
+  @rest = @rest[1..]
+
+  // `*=>` has the same tokens as `*= >`. A guess would silently misread one.
+  if @rest is [:token(next), ..] and next.kind == :symbol and next.text.get(0) is some('=' | '>') {
+    fail Refusal { at, reason: :joined_mark }
+  }
+
+  // It keeps the whole token's position, since a caller's lexer may count in any way.
+  @split_off = Token { kind: :symbol, text: "=", at }
+  mark
+}
+
+fn joined_mark(trees: [Tree]) -> Mark? {
+  if starts_with_symbol(trees, "*=") { return :zero_or_more }
+  if starts_with_symbol(trees, "+=") { :one_or_more } else { none }
 }
 
 fn leading_mark(trees: [Tree]) -> Mark? {

@@ -39,6 +39,24 @@ test outline {
   "$($x),?"                            => "6 separator_on_optional"
 }
 
+test "a mark may be joined to an `=`" {
+  expect outline("$($x)*= $y") == "zero_or_more(<x>) = <y>"
+  expect outline("[$($x),+=]") == "square(one_or_more,(<x>) =)"
+  expect outline("$($x)$+*= 1") == "zero_or_more+(<x>) = 1"
+}
+
+test "`*=` and `+=` stay whole where no mark is needed" {
+  expect outline("$x += 1") == "<x> += 1"
+  expect outline("$($x)+=*") == "zero_or_more+=(<x>)"
+  expect outline("$($x)+ *= 2") == "one_or_more(<x>) *= 2"
+}
+
+test "a mark that's joined to half of a longer symbol is refused" {
+  expect outline("$($x)*=> $y") == "6 joined_mark"
+  expect outline("$($x),+== $y") == "7 joined_mark"
+  expect outline("$($x)* => $y") == "zero_or_more(<x>) => <y>"
+}
+
 test "nesting is accepted up to the limit" {
   (opener, closer) = each(("[", "]"), ("$(", ")+"))
   expect parse(lexer.tokenize(opener.repeat(200) + closer.repeat(200), "t")) succeeds
