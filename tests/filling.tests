@@ -4,7 +4,7 @@ import random { Rng }
 import tokenpatterns {
   Capture, Captures, FillError, Refusal, Rule, Tree, capture, expand, render, tokenize,
 }
-import ./shapes { Shape, hole_names, random_input, random_shapes, spell }
+import ./shapes { Breadth, Shape, enclosed, hole_names, random_palette, spell }
 
 const pattern = "$h0 [$($h1)*] [$($h2 [$($h3)*])*] [$([$($h4)*] $h5)*] $h6"
 
@@ -26,9 +26,9 @@ fn depth_of(name: Str) -> Int { depths.get(name) else Int.max_value() }
 
 fn is_allowed(shapes: [Shape], level: Int) -> Bool {
   shapes.all(shape => match shape {
-    :word(_) => true
+    :token(_) => true
     :hole(name) => depth_of(name) <= level
-    :square(body) => is_allowed(body, level)
+    :group(_, body) => is_allowed(body, level)
     :repeat(repeat) => is_allowed(repeat.body, level + 1)
       and hole_names(repeat.body).any(name => depth_of(name) > level)
   })
@@ -40,9 +40,9 @@ fn filled(shapes: [Shape], captures: Captures) -> Text? {
   var parts = List<Text>()
   for shape in shapes {
     match shape {
-      :word(text) => parts.push(text)
+      :token(text) => parts.push(text)
       :hole(name) => parts.push("{try captures.get(name)}")
-      :square(body) => parts.push("[{try filled(body, captures)}]")
+      :group(bracket, body) => parts.push(enclosed(bracket, try filled(body, captures)))
       :repeat(repeat) => {
         var lists = Map<Text, List<Capture>>()
         for name in hole_names(repeat.body) {
@@ -54,7 +54,7 @@ fn filled(shapes: [Shape], captures: Captures) -> Text? {
         for round in 0..count {
           var inner = copy captures
           for name, items in lists { inner[name] = items[round] }
-          if repeat.has_comma and round > 0 { parts.push(",") }
+          if repeat.separator is some(text) and round > 0 { parts.push(text) }
           parts.push(try filled(repeat.body, inner))
         }
       }
@@ -66,9 +66,11 @@ fn filled(shapes: [Shape], captures: Captures) -> Text? {
 
 test "templates are refused and filled as by the plain versions" (seed: u32) {
   var rng = random.new(seed)
+  breadth = each(Breadth.all)
   for _ in 0..50 {
     var next_hole: Int = rng.below(7)
-    template = random_shapes(edit rng, 1 + rng.below(3), edit next_hole)
+    palette = random_palette(edit rng, breadth)
+    template = palette.random_shapes(edit rng, 1 + rng.below(3), edit next_hole)
     rule = Rule.parse(pattern, spell(template)) catch Refusal(_) {
       expect not is_allowed(template, 0)
       continue
@@ -100,15 +102,17 @@ fn tokens_from_input(trees: [Tree]) -> List<Text> {
 
 test "a pattern that's its own template gives the input back" (seed: u32) {
   var rng = random.new(seed)
+  breadth = each(Breadth.all)
   for _ in 0..50 {
     var holes = 0
-    shapes = random_shapes(edit rng, 1 + rng.below(3), edit holes)
+    palette = random_palette(edit rng, breadth)
+    shapes = palette.random_shapes(edit rng, 1 + rng.below(3), edit holes)
     rule = Rule.parse(spell(shapes), spell(shapes)) catch Refusal(refusal) {
       expect refusal.reason is :endless_repetition | :nothing_repeats
       continue
     }
 
-    input = tokenize(random_input(edit rng, shapes))
+    input = tokenize(palette.random_input(edit rng, shapes))
     _ = capture(rule.pattern, input) catch _ { continue }
     output = expand([rule], input).output
     expect render(output) == render(input)

@@ -1,10 +1,8 @@
 // Compares the matcher with a plain one that lists every way to read the input.
 
 import random
-import tokenpatterns {
-  Bracket, Capture, Captures, Expected, Pattern, Refusal, Tree, capture, tokenize,
-}
-import ./shapes { Repeat, Shape, hole_names, random_input, random_shapes, spell }
+import tokenpatterns { Capture, Captures, Expected, Pattern, Refusal, Tree, capture, tokenize }
+import ./shapes { Breadth, Repeat, Shape, hole_names, kinds, random_palette, spell }
 
 // A way to read the first `used` trees.
 data Reading { used: Int, captures: Captures = Map() }
@@ -38,9 +36,9 @@ fn readings(shapes: [Shape], level: Level, at: Int, edit misses: Misses) -> List
 fn readings_of_one(shape: Shape, level: Level, at: Int, edit misses: Misses) -> List<Reading> {
   next = level.trees.get(at)
   wanted: Expected = match shape {
-    :word(text) => {
+    :token(text) => {
       if next is some(:token(token)) and token.text == text { return [Reading { used: at + 1 }] }
-      :token(if text == "," { :symbol } else { :word }, text)
+      :token(kinds[text], text)
     }
     :hole(name) => {
       if next is some(tree) {
@@ -51,14 +49,14 @@ fn readings_of_one(shape: Shape, level: Level, at: Int, edit misses: Misses) -> 
 
       :any_tree
     }
-    :square(body) => {
-      if next is some(:group(group)) and group.bracket == :square {
+    :group(bracket, body) => {
+      if next is some(:group(group)) and group.bracket == bracket {
         inside = Level { trees: group.items, base: level.index(at) + 1 }
-        whole = whole_readings(body, inside, :close(:square), edit misses)
+        whole = whole_readings(body, inside, :close(bracket), edit misses)
         return whole.map(reading => Reading { used: at + 1, captures: reading.captures })
       }
 
-      :open(Bracket.square)
+      :open(bracket)
     }
     :repeat(repeat) => {
       all = more_rounds(repeat, [], level, at, edit misses)
@@ -83,13 +81,13 @@ fn more_rounds(
   if repeat.mark != "+" or done.size > 0 { shorter.push(gather(repeat, done, at)) }
   if repeat.mark != "?" or done.size == 0 {
     var next_round = copy repeat.body
-    if repeat.has_comma and done.size > 0 { next_round.insert(0, :word(",")) }
+    if repeat.separator is some(text) and done.size > 0 { next_round.insert(0, :token(text)) }
     for round in readings(next_round, level, at, edit misses) {
       longer += more_rounds(repeat, done + [round], level, round.used, edit misses)
     }
   }
 
-  is_bare = repeat.body is [:hole(_)] and not repeat.has_comma and repeat.mark != "?"
+  is_bare = repeat.body is [:hole(_)] and repeat.separator is none and repeat.mark != "?"
   if is_bare { shorter + longer } else { longer + shorter }
 }
 
@@ -117,16 +115,39 @@ fn whole_readings(
   all.filter(reading => reading.used == level.trees.size)
 }
 
+fn fewest_trees(shapes: [Shape]) -> Int {
+  shapes.sum(shape => match shape {
+    :repeat(repeat) => if repeat.mark == "+" { fewest_trees(repeat.body) } else { 0 }
+    else => 1
+  })
+}
+
+fn is_endless(shapes: [Shape]) -> Bool {
+  shapes.any(shape => match shape {
+    :token(_) | :hole(_) => false
+    :group(_, body) => is_endless(body)
+    :repeat(repeat) => is_endless(repeat.body)
+      or (repeat.mark != "?" and repeat.separator is none and fewest_trees(repeat.body) == 0)
+  })
+}
+
 test "captures and mismatches agree with a plain matcher" (seed: u32) {
   var rng = random.new(seed)
+  breadth = each(Breadth.all)
   for _ in 0..20 {
     var holes = 0
-    shapes = random_shapes(edit rng, 1 + rng.below(3), edit holes)
+    palette = random_palette(edit rng, breadth)
+    shapes = palette.random_shapes(edit rng, 1 + rng.below(3), edit holes)
+
+    // Long rows can have too many readings to list.
+    if breadth == :wide and holes > 8 { continue }
     pattern = Pattern(tokenize(spell(shapes))) catch Refusal { reason: :endless_repetition, .. } {
+      expect is_endless(shapes)
       continue
     }
 
-    input = tokenize(random_input(edit rng, shapes))
+    expect not is_endless(shapes)
+    input = tokenize(palette.random_input(edit rng, shapes))
 
     // The plain matcher takes exponential time, so it only gets the start of a long input.
     level = Level { trees: input.first_items(7), base: 0 }
