@@ -63,6 +63,12 @@ test "the mismatch is the furthest of all the rules" {
   expect expand([], tokenize("a")) fails Mismatch { index: 0, .. }
 }
 
+test "tied rules list what they expected in their order, and each thing once" {
+  choices = ["f [$x]", "f $(!)? ()", "g", "f []", "f"].map(pattern => Rule.parse(pattern, ""))
+  complaint = render(expand(choices, tokenize("f 1")).output) catch e { "{e}" }
+  expect complaint == "input:1:3: expected `[` or `!` or `(` or the end of the input, but found `1`"
+}
+
 test "captured tokens keep their positions, and the template's tokens keep theirs" {
   rule = Rule.parse("$($x)*", "[$($x),*]")
   output = expand([rule], tokenize("a\n (b)", "user.txt")).output

@@ -1,8 +1,11 @@
 // Compares the matcher with a plain one that lists every way to read the input.
 
-import random
-import tokenpatterns { Capture, Captures, Expected, Pattern, Refusal, Tree, capture, tokenize }
-import ./shapes { Breadth, Repeat, Shape, hole_names, kinds, random_palette, spell }
+import random { Rng }
+import tokenpatterns {
+  Capture, Captures, Expected, Mismatch, Pattern, Position, Refusal, Rule, Tree, capture, expand,
+  render, tokenize,
+}
+import ./shapes { Breadth, Palette, Repeat, Shape, hole_names, kinds, random_palette, spell }
 
 // A way to read the first `used` trees.
 data Reading { used: Int, captures: Captures = Map() }
@@ -131,6 +134,37 @@ fn is_endless(shapes: [Shape]) -> Bool {
   })
 }
 
+// The text and the position of each token and bracket, in reading order.
+fn written(trees: [Tree]) -> List<(Text, Position)> {
+  var all = List<(Text, Position)>()
+  for tree in trees {
+    match tree {
+      :token(token) => all.push((token.text, token.at))
+      :group(group) => {
+        all.push((group.bracket.opener, group.opened_at))
+        all += written(group.items)
+        all.push((group.bracket.closer, group.closed_at))
+      }
+    }
+  }
+
+  all
+}
+
+fn expect_furthest(mismatch: Mismatch, misses: Misses, input: [Tree]) {
+  expect misses.map(miss => miss.0).max() == mismatch.index
+  wanted = Set.of(misses.filter(miss => miss.0 == mismatch.index).map(miss => miss.1))
+  expect Set.of(mismatch.expected) == wanted
+  expect mismatch.expected.size == wanted.size
+
+  all = written(input)
+  if all.get(mismatch.index) is some((text, at)) {
+    expect mismatch.found == text and mismatch.at == at
+  } else {
+    expect mismatch.found is none and mismatch.at == all.last().map(last => last.1)
+  }
+}
+
 test "captures and mismatches agree with a plain matcher" (seed: u32) {
   var rng = random.new(seed)
   breadth = each(Breadth.all)
@@ -155,12 +189,50 @@ test "captures and mismatches agree with a plain matcher" (seed: u32) {
     all = whole_readings(shapes, level, :end_of_input, edit misses)
     captures = capture(pattern, level.trees) catch mismatch {
       expect all.is_empty()
-      expect misses.map(miss => miss.0).max() == mismatch.index
-      wanted = misses.filter(miss => miss.0 == mismatch.index).map(miss => miss.1)
-      expect Set.of(mismatch.expected) == Set.of(wanted)
+      expect_furthest(mismatch, misses, level.trees)
       continue
     }
 
     expect all.first()?.captures == captures
+  }
+}
+
+// Patterns that start alike, so that they often tie, or match the same input.
+fn rival_patterns(edit rng: Rng, palette: Palette) -> List<List<Shape>> {
+  var holes = 0, rivals = List<List<Shape>>()
+  start = palette.random_shapes(edit rng, 1, edit holes)
+  for _ in 0..2 + rng.below(4) {
+    rest = palette.random_shapes(edit rng, rng.below(3), edit holes)
+    shapes = start[..rng.below(start.size + 1)] + rest
+    if not is_endless(shapes) and hole_names(shapes).size <= 8 { rivals.push(shapes) }
+  }
+
+  rivals
+}
+
+test "several rules agree with a plain matcher that tries each in turn" (seed: u32) {
+  var rng = random.new(seed)
+  breadth = each(Breadth.all)
+  for _ in 0..20 {
+    palette = random_palette(edit rng, breadth)
+    rivals = rival_patterns(edit rng, palette)
+    if rivals.is_empty() { continue }
+    aimed_at = rivals[rng.below(rivals.size)]
+    input = tokenize(palette.random_input(edit rng, aimed_at))
+    level = Level { trees: input.first_items(7), base: 0 }
+
+    var misses = Misses()
+    fits = rivals.map(shapes => whole_readings(shapes, level, :end_of_input, edit misses))
+    winner = fits.find_where(all => not all.is_empty())
+    rules = List.filled_by(rivals.size, index => Rule.parse(spell(rivals[index]), "{index}"))
+    expansion = expand(rules, level.trees) catch Mismatch(mismatch) {
+      expect winner is none
+      expect_furthest(mismatch, misses, level.trees)
+      continue
+    }
+
+    expect winner == expansion.rule
+    expect expansion.captures == fits[expansion.rule][0].captures
+    expect render(expansion.output) == "{expansion.rule}"
   }
 }
