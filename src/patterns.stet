@@ -1,7 +1,7 @@
 // Checks a pattern, and compiles it into instructions for the matcher.
 
 import ./refusal { Refusal }
-import ./syntax { Element, Mark, Repetition }
+import ./syntax { Element, Mark, Repetition, hole_names }
 import ./trees { Bracket, Kind, Tree }
 
 pub type Pattern {
@@ -30,6 +30,7 @@ pub data Fork { number: Size, preferred: Size, fallback: Size }
 
 pub fn Pattern.new(trees: [Tree]) -> Pattern fails Refusal {
   claim if succeeds { has_depths(syntax.parse(trees), result.depths, 0) }
+  claim if succeeds { result.depths.keys() == hole_names(syntax.parse(trees)) }
 
   var pattern = Pattern { depths: Map(), program: [], fork_count: 0 }
   pattern.compile(syntax.parse(trees), 0)
@@ -39,6 +40,10 @@ pub fn Pattern.new(trees: [Tree]) -> Pattern fails Refusal {
 
 fn Pattern.compile(edit self, elements: [Element], depth: Size) fails Refusal {
   claim if succeeds { has_depths(elements, @depths, depth) }
+  claim if succeeds {
+    @depths.keys() == (old @depths).keys() + hole_names(elements)
+  }
+
   claim keeps_depths(old @depths, @depths)
 
   for index, element in elements {
@@ -77,6 +82,10 @@ fn Pattern.compile(edit self, elements: [Element], depth: Size) fails Refusal {
 //   exit:  leave
 fn Pattern.compile_repetition(edit self, repetition: Repetition, depth: Size) fails Refusal {
   claim if succeeds { has_depths(repetition.body, @depths, depth + 1) }
+  claim if succeeds {
+    @depths.keys() == (old @depths).keys() + hole_names(repetition.body)
+  }
+
   claim keeps_depths(old @depths, @depths)
 
   if could_repeat_forever(repetition) {

@@ -7,7 +7,7 @@ import ./mismatch { Furthest, Mismatch }
 import ./patterns { Pattern }
 import ./refusal { Refusal }
 import ./lexer { TextError, tokenize }
-import ./syntax { Element }
+import ./syntax { Element, hole_names }
 import ./templates
 import ./trees { Tree, flatten }
 
@@ -21,6 +21,11 @@ pub fn Rule.new(pattern: [Tree], template: [Tree]) -> Rule fails Refusal {
   }
 
   claim if succeeds { result.template == syntax.parse(template) }
+
+  // A template that names a hole which its pattern doesn't have is refused.
+  claim if succeeds {
+    every name in hole_names(syntax.parse(template)) { hole_names(syntax.parse(pattern)).has(name) }
+  }
 
   // A template is never refused unless it disagrees with its pattern.
   claim if Pattern(pattern) returns checked and syntax.parse(template) returns parsed {

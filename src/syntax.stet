@@ -22,6 +22,18 @@ pub table Mark | symbol: Str {
   zero_or_one  | "?"
 }
 
+// The names of the holes, in the order that they're written.
+pub spec fn hole_names(elements: [Element]) -> [Text] {
+  last = elements.last() else return []
+  before = hole_names(elements[..elements.size - 1])
+  match last {
+    :literal(_) => before
+    :hole(hole) => before + [hole.name]
+    :brackets(inner) => before + hole_names(inner.body)
+    :repetition(inner) => before + hole_names(inner.body)
+  }
+}
+
 // The trees of one group that haven't been parsed yet. `split_off` is the `=` of a `*=` or a `+=`
 // whose first half has just been read as a mark.
 type Reader { rest: [Tree], split_off: Token? = none }
