@@ -2,7 +2,7 @@
 
 import ./captures { Capture, Captures }
 import ./syntax { Element, Hole, Repetition }
-import ./trees { Group, Position, Token, Tree }
+import ./trees { Group, Lexeme, Position, Tree, lexemes_of }
 
 // How many items a capture has, in the round that was being filled.
 pub data Length { name: Text, size: Size }
@@ -31,7 +31,7 @@ pub fn fill(elements: [Element], captures: Captures, rounds: [Int], edit output:
     fails FillError {
   claim if succeeds { is_even(elements, captures, rounds) }
   claim if succeeds {
-    tokens_of(output) == tokens_of(old output) + tokens_due(elements, captures, rounds)
+    lexemes_of(output) == lexemes_of(old output) + lexemes_due(elements, captures, rounds)
   }
 
   for element in elements {
@@ -66,13 +66,13 @@ fn fill_rounds(repetition: Repetition, captures: Captures, rounds: [Int], edit o
   }
 
   claim if succeeds {
-    tokens_of(output)
-      == tokens_of(old output) + tokens_of_rounds(repetition, captures, rounds, count)
+    lexemes_of(output)
+      == lexemes_of(old output) + lexemes_of_rounds(repetition, captures, rounds, count)
   }
 
   for round in 0..round_count(repetition, captures, rounds) {
-    invariant tokens_of(output)
-      == tokens_of(old output) + tokens_of_rounds(repetition, captures, rounds, round)
+    invariant lexemes_of(output)
+      == lexemes_of(old output) + lexemes_of_rounds(repetition, captures, rounds, round)
 
     if round > 0 and repetition.separator is some(token) { output.push(:token(token)) }
     fill(repetition.body, captures, rounds + [round], edit output)
@@ -196,46 +196,41 @@ pub spec fn is_even(elements: [Element], captures: Captures, rounds: [Int]) -> B
   }
 }
 
-// The tokens in some trees, in reading order, each with its position.
-pub spec fn tokens_of(trees: [Tree]) -> [Token] {
-  last = trees.last() else return []
-  tokens_of(trees[..trees.size - 1]) + match last {
-    :token(token) => [token]
-    :group(group) => tokens_of(group.items)
-  }
-}
-
-// The tokens that a template calls for, if each repetition goes on to the end of its longest list.
-pub spec fn tokens_due(elements: [Element], captures: Captures, rounds: [Int]) -> [Token] {
+// The tokens and brackets that a template calls for, if each repetition goes on to the end of its
+// longest list.
+pub spec fn lexemes_due(elements: [Element], captures: Captures, rounds: [Int]) -> [Lexeme] {
   last = elements.last() else return []
-  before = tokens_due(elements[..elements.size - 1], captures, rounds)
+  before = lexemes_due(elements[..elements.size - 1], captures, rounds)
   match last {
-    :literal(token) => before + [token]
+    :literal(token) => before + [Lexeme.token(token)]
     :hole(hole) => if part_of(captures, hole.name, rounds) is some(:one(tree)) {
-      before + tokens_of([tree])
+      before + lexemes_of([tree])
     } else {
       before
     }
-    :brackets(inner) => before + tokens_due(inner.body, captures, rounds)
+    :brackets(inner) => before
+      + [Lexeme.open(inner.bracket, inner.opened_at)]
+      + lexemes_due(inner.body, captures, rounds)
+      + [Lexeme.close(inner.bracket, inner.closed_at)]
     :repetition(inner) =>
-      before + tokens_of_rounds(inner, captures, rounds, longest(inner.body, captures, rounds))
+      before + lexemes_of_rounds(inner, captures, rounds, longest(inner.body, captures, rounds))
   }
 }
 
-// The tokens of a repetition's first `count` rounds, with separators between them.
-pub spec fn tokens_of_rounds(
+// The same for a repetition's first `count` rounds, with separators between them.
+pub spec fn lexemes_of_rounds(
   repetition: Repetition,
   captures: Captures,
   rounds: [Int],
   count: Int,
-) -> [Token] {
+) -> [Lexeme] {
   if count <= 0 { return [] }
-  before = tokens_of_rounds(repetition, captures, rounds, count - 1)
+  before = lexemes_of_rounds(repetition, captures, rounds, count - 1)
   separated = if count > 1 and repetition.separator is some(token) {
-    before + [token]
+    before + [Lexeme.token(token)]
   } else {
     before
   }
 
-  separated + tokens_due(repetition.body, captures, rounds + [count - 1])
+  separated + lexemes_due(repetition.body, captures, rounds + [count - 1])
 }

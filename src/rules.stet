@@ -9,7 +9,7 @@ import ./refusal { Refusal }
 import ./lexer { TextError, tokenize }
 import ./syntax { Element, hole_names }
 import ./templates
-import ./trees { Tree, flatten }
+import ./trees { Tree, flatten, lexemes_of }
 
 pub type Rule { pub readonly pattern: Pattern, template: List<Element> }
   claim templates.is_deep_enough(@template, @pattern.depths, 0)
@@ -64,8 +64,8 @@ pub fn expand(rules: [Rule], input: [Tree]) -> Expansion fails Mismatch | FillEr
   }
 
   claim if succeeds {
-    filling.tokens_of(result.output)
-      == filling.tokens_due(rules[result.rule].template, result.captures, [])
+    lexemes_of(result.output)
+      == filling.lexemes_due(rules[result.rule].template, result.captures, [])
   }
 
   claim if fails Mismatch(mismatch) {

@@ -30,6 +30,19 @@ pub fn Tree.at(self) -> Position {
   }
 }
 
+// A token or a bracket, with its position.
+pub spec type Lexeme = token(Token) | open(Bracket, Position) | close(Bracket, Position)
+
+// All that's written in some trees, in reading order.
+pub spec fn lexemes_of(trees: [Tree]) -> [Lexeme] {
+  trees.flat_map(tree => match tree {
+    :token(token) => [Lexeme.token(token)]
+    :group(group) => [Lexeme.open(group.bracket, group.opened_at)]
+      + lexemes_of(group.items)
+      + [Lexeme.close(group.bracket, group.closed_at)]
+  })
+}
+
 // One token or one bracket. An opening bracket also has the index of the piece after its group.
 pub type Piece = token(read Token) | open(read Group, Size) | close(read Group)
 
