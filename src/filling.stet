@@ -1,7 +1,7 @@
 // Fills a checked template from captures.
 
 import ./captures { Capture, Captures }
-import ./syntax { Element, Hole, Repetition }
+import ./syntax { Element, Hole, Mark, Repetition }
 import ./trees { Group, Lexeme, Position, Tree, lexemes_of }
 
 // How many items a capture has, in the round that was being filled.
@@ -29,7 +29,8 @@ FillError is Shown {
 // `rounds` says which round each enclosing repetition is in, the outermost first.
 pub fn fill(elements: [Element], captures: Captures, rounds: [Int], edit output: List<Tree>)
     fails FillError {
-  claim if succeeds { is_even(elements, captures, rounds) }
+  claim succeeds
+    == (is_even(elements, captures, rounds) and keeps_marks(elements, captures, rounds))
   claim if succeeds {
     lexemes_of(output) == lexemes_of(old output) + lexemes_due(elements, captures, rounds)
   }
@@ -60,10 +61,11 @@ fn fill_rounds(repetition: Repetition, captures: Captures, rounds: [Int], edit o
     fails FillError {
   spec count = longest(repetition.body, captures, rounds)
 
-  claim if succeeds { all_have_length(repetition.body, captures, rounds, count) }
-  claim if succeeds {
-    every round in 0..count { is_even(repetition.body, captures, rounds + [round]) }
-  }
+  claim succeeds
+    == (all_have_length(repetition.body, captures, rounds, count)
+      and allows(repetition.mark, count)
+      and every round in 0..count { is_even(repetition.body, captures, rounds + [round]) }
+      and every round in 0..count { keeps_marks(repetition.body, captures, rounds + [round]) })
 
   claim if succeeds {
     lexemes_of(output)
@@ -97,8 +99,12 @@ fn current(hole: Hole, captures: Captures, rounds: [Int]) -> read Capture {
 }
 
 fn round_count(repetition: Repetition, captures: Captures, rounds: [Int]) -> Size fails FillError {
-  claim if succeeds { result == longest(repetition.body, captures, rounds) }
-  claim if succeeds { all_have_length(repetition.body, captures, rounds, result) }
+  spec count = longest(repetition.body, captures, rounds)
+
+  claim if succeeds { result == count }
+  claim succeeds
+    == (all_have_length(repetition.body, captures, rounds, count)
+      and allows(repetition.mark, count))
 
   lengths = lengths_in(repetition.body, captures, rounds)
   first = lengths.first() else panic("a repetition has a capture that repeats")
@@ -191,6 +197,29 @@ pub spec fn is_even(elements: [Element], captures: Captures, rounds: [Int]) -> B
         count = longest(inner.body, captures, rounds)
         all_have_length(inner.body, captures, rounds, count)
           and every round in 0..count { is_even(inner.body, captures, rounds + [round]) }
+      }
+    }
+  }
+}
+
+pub spec fn allows(mark: Mark, count: Int) -> Bool {
+  match mark {
+    :zero_or_more => true
+    :one_or_more => count >= 1
+    :zero_or_one => count <= 1
+  }
+}
+
+// Each time that a repetition is filled, it has a number of rounds that its mark allows.
+pub spec fn keeps_marks(elements: [Element], captures: Captures, rounds: [Int]) -> Bool {
+  every element in elements {
+    match element {
+      :literal(_) | :hole(_) => true
+      :brackets(inner) => keeps_marks(inner.body, captures, rounds)
+      :repetition(inner) => {
+        count = longest(inner.body, captures, rounds)
+        allows(inner.mark, count)
+          and every round in 0..count { keeps_marks(inner.body, captures, rounds + [round]) }
       }
     }
   }

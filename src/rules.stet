@@ -45,6 +45,11 @@ pub fn Rule.parse(pattern: Str, template: Str) -> Rule fails TextError | Refusal
   Rule(tokenize(pattern, "pattern"), tokenize(template, "template"))
 }
 
+// The lists that the template repeats together have equal lengths, which its marks allow.
+pub spec fn Rule.can_fill(self, captures: Captures) -> Bool {
+  filling.is_even(@template, captures, []) and filling.keeps_marks(@template, captures, [])
+}
+
 // `rule` is the index of the rule that matched.
 pub data Expansion { rule: Size, captures: Captures, output: List<Tree> }
 
@@ -59,8 +64,16 @@ pub fn expand(rules: [Rule], input: [Tree]) -> Expansion fails Mismatch | FillEr
     every earlier in rules[..result.rule] { attempt(earlier.pattern, flatten(input)) is :missed(_) }
   }
 
-  claim if succeeds {
-    filling.is_even(rules[result.rule].template, result.captures, [])
+  claim if succeeds { rules[result.rule].can_fill(result.captures) }
+
+  claim if fails FillError(_) {
+    any index, rule in rules {
+      attempt(rule.pattern, flatten(input)) is :matched(captured)
+        and not rule.can_fill(captured)
+        and every earlier in rules[..index] {
+          attempt(earlier.pattern, flatten(input)) is :missed(_)
+        }
+    }
   }
 
   claim if succeeds {
