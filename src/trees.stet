@@ -43,6 +43,14 @@ pub spec fn lexemes_of(trees: [Tree]) -> [Lexeme] {
   })
 }
 
+// Each of the trees, and every tree inside them.
+pub spec fn subtrees(trees: [Tree]) -> [Tree] {
+  trees.flat_map(tree => match tree {
+    :token(_) => [tree]
+    :group(group) => [tree] + subtrees(group.items)
+  })
+}
+
 // One token or one bracket. An opening bracket also has the index of the piece after its group.
 pub type Piece = token(read Token) | open(read Group, Size) | close(read Group)
 
@@ -62,22 +70,66 @@ pub fn Piece.at(self) -> Position {
   }
 }
 
+pub spec fn Piece.lexeme(self) -> Lexeme {
+  match self {
+    :token(token) => :token(token)
+    :open(group, _) => :open(group.bracket, group.opened_at)
+    :close(group) => :close(group.bracket, group.closed_at)
+  }
+}
+
+// The trees that start at these pieces.
+pub spec fn trees_at(pieces: [Piece]) -> [Tree] {
+  pieces.flat_map(piece => match piece {
+    :token(token) => [Tree.token(token)]
+    :open(group, _) => [Tree.group(group)]
+    :close(_) => []
+  })
+}
+
+// Skipping a group never leads past the end.
+pub spec fn skips_stay_inside(pieces: [Piece]) -> Bool {
+  every piece in pieces {
+    if piece is :open(_, after) { after <= pieces.size }
+  }
+}
+
 // A group that `flatten` is inside, with the index of its opening piece and the trees after it.
 type Entered { group: read Group, start: Size, after: [Tree] }
 
 // Lists the tokens and brackets in reading order. It doesn't recurse, since input may be nested to
 // any depth.
 pub fn flatten(trees: [Tree]) -> List<Piece> {
+  claim result.map(piece => piece.lexeme()) == lexemes_of(trees)
+  claim trees_at(result) == subtrees(trees)
+  claim skips_stay_inside(result)
+  claim terminates
+  claim never panics
+
   var pieces = List<Piece>(), entered = List<Entered>(), rest = trees
   loop {
+    invariant pieces.map(piece => piece.lexeme()) + lexemes_of(rest) + lexemes_after(entered)
+      == lexemes_of(trees)
+    invariant trees_at(pieces) + subtrees(rest) + subtrees_after(entered) == subtrees(trees)
+    invariant every outer in entered {
+      pieces.get(outer.start) is some(:open(opened, _)) and opened == outer.group
+    }
+
+    invariant skips_stay_inside(pieces)
+    decreases lexemes_of(trees).size - pieces.size
+
     if rest.is_empty() {
       Entered { group, start, after } = entered.pop() else return pieces
+      spec before = pieces
       pieces.push(:close(group))
       pieces[start] = :open(group, pieces.size)
+      proof same_trees(before, pieces[..before.size])
+      prove trees_at(pieces) == trees_at(before)
       rest = after
       continue
     }
 
+    prove subtrees(rest) == subtrees([rest[0]]) + subtrees(rest[1..])
     match rest[0] {
       :token(token) => {
         pieces.push(:token(token))
@@ -90,6 +142,26 @@ pub fn flatten(trees: [Tree]) -> List<Piece> {
       }
     }
   }
+}
+
+// What's left to list once the innermost group's items are done.
+spec fn lexemes_after(entered: [Entered]) -> [Lexeme] {
+  last = entered.last() else return []
+  [Lexeme.close(last.group.bracket, last.group.closed_at)]
+    + lexemes_of(last.after)
+    + lexemes_after(entered[..entered.size - 1])
+}
+
+spec fn subtrees_after(entered: [Entered]) -> [Tree] {
+  last = entered.last() else return []
+  subtrees(last.after) + subtrees_after(entered[..entered.size - 1])
+}
+
+proof fn same_trees(a: [Piece], b: [Piece]) {
+  require a.size == b.size, every i in 0..a.size { trees_at([a[i]]) == trees_at([b[i]]) }
+  claim trees_at(a) == trees_at(b)
+
+  if a.size > 0 { same_trees(a[..a.size - 1], b[..b.size - 1]) }
 }
 
 // Writes trees on one line, for people to read.
