@@ -4,7 +4,7 @@ import bitset { BitSet }
 import ./captures { Capture, Captures }
 import ./mismatch { Furthest }
 import ./patterns { Expected, Pattern }
-import ./trees { Piece, Tree }
+import ./trees { Piece, Tree, skips_stay_inside }
 
 // An instruction's index, and the index of the piece that it's looking at.
 type Step { instruction: Size, piece: Size }
@@ -15,6 +15,9 @@ type Retry { step: Step, trail_size: Size }
 pub type Attempt = matched(Captures) | missed(Furthest)
 
 pub fn attempt(pattern: Pattern, pieces: [Piece]) -> Attempt {
+  proved require skips_stay_inside(pieces)
+  claim terminates
+
   var furthest = Furthest {}
   trail = search(pattern, pieces, edit furthest) else return :missed(furthest)
   :matched(collect(pattern, pieces, trail))
@@ -22,13 +25,34 @@ pub fn attempt(pattern: Pattern, pieces: [Piece]) -> Attempt {
 
 // Returns the `enter`, `leave` and `capture` steps of the preferred way to match.
 fn search(pattern: Pattern, pieces: [Piece], edit furthest: Furthest) -> List<Step>? {
+  spec fork_visits = (pieces.size + 1) * pattern.fork_count
+
+  proved require skips_stay_inside(pieces)
+  claim terminates
+
   var step = Step { instruction: 0, piece: 0 }, trail = List<Step>(), retries = List<Retry>()
 
   // What can follow a fork depends only on the piece, so if it's reached there again, it has
   // already failed. Skipping it is what keeps the search from taking exponential time.
   var tried = BitSet.new()
 
+  // The jump that has been taken since the last fork or retry, if any.
+  spec var jumped_at = -1
+
   while step.instruction < pattern.program.size {
+    invariant step.piece <= pieces.size
+    invariant every retry in retries { retry.step.piece <= pieces.size }
+    invariant jumped_at == -1
+      or (pattern.program.get(jumped_at) is some(:jump(target))
+        and target <= step.instruction < jumped_at
+        and every between in target..step.instruction { pattern.program[between] is not :fork(_) })
+    decreases (
+      2 * untried(tried, fork_visits) + retries.size,
+      Int(jumped_at == -1),
+      pattern.program.size - step.instruction,
+    )
+
+    spec tried_before = tried
     next: Step? = match pattern.program[step.instruction] {
       :require_next(expected) => if piece_after(expected, pieces, step.piece) is some(piece) {
         Step { instruction: step.instruction + 1, piece }
@@ -51,6 +75,18 @@ fn search(pattern: Pattern, pieces: [Piece], edit furthest: Furthest) -> List<St
         none
       }
       :jump(instruction) => Step { ..step, instruction }
+    }
+
+    proof if pattern.program[step.instruction] is :fork(fork) {
+      visit = step.piece * pattern.fork_count + fork.number
+      prove visit < fork_visits
+      one_more_tried(tried_before, tried, visit, fork_visits)
+    }
+
+    spec jumped_at = match pattern.program[step.instruction] {
+      :jump(_) => Int(step.instruction)
+      :fork(_) => -1
+      else => if next is none { -1 } else { jumped_at }
     }
 
     step = next else {
@@ -119,4 +155,20 @@ fn tree_at(piece: Piece) -> Tree {
     :open(group, _) => :group(group)
     :close(_) => panic("a hole never matches a closing bracket")
   }
+}
+
+spec fn is_tried(tried: BitSet, visit: Int) -> Bool {
+  0 <= visit <= Int.max_value() and tried.has(visit)
+}
+
+spec fn untried(tried: BitSet, visits: Int) -> Int {
+  range_list(0, visits).count(visit => not is_tried(tried, visit))
+}
+
+proof fn one_more_tried(before: BitSet, after: BitSet, added: Size, visits: Int) {
+  require every n: Int { after.has(n) == (n == added or before.has(n)) }
+  claim untried(after, visits)
+    == untried(before, visits) - Int(added < visits and not before.has(added))
+
+  if visits > 0 { one_more_tried(before, after, added, visits - 1) }
 }

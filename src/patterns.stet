@@ -3,12 +3,21 @@
 import ./refusal { Refusal }
 import ./syntax { Element, Mark, Repetition, hole_names }
 import ./trees { Bracket, Kind, Tree }
+import ./well_formed { loops_by_forks }
 
 pub type Pattern {
   // How many repetitions each hole is inside. A hole's number is its place in this map.
   pub readonly depths: Map<Text, Size>,
   internal readonly program: List<Instruction>,
   internal readonly fork_count: Size,
+}
+  claim every at in 0..@program.size { loops_by_forks(@program, @fork_count, at) }
+
+// A pattern that's partly compiled.
+type Compiler {
+  depths: Map<Text, Size> = Map(),
+  program: List<Instruction> = [],
+  fork_count: Size = 0,
 }
 
 // What a pattern needs next.
@@ -32,19 +41,33 @@ pub fn Pattern.new(trees: [Tree]) -> Pattern fails Refusal {
   claim if succeeds { has_depths(syntax.parse(trees), result.depths, 0) }
   claim if succeeds { result.depths.keys() == hole_names(syntax.parse(trees)) }
 
-  var pattern = Pattern { depths: Map(), program: [], fork_count: 0 }
-  pattern.compile(syntax.parse(trees), 0)
-  pattern.program.push(:require_next(:end_of_input))
-  pattern
+  var compiler = Compiler {}
+  compiler.compile(syntax.parse(trees), 0)
+  compiler.program.push(:require_next(:end_of_input))
+  Compiler { depths, program, fork_count } = take compiler
+  Pattern { depths, program, fork_count }
 }
 
-fn Pattern.compile(edit self, elements: [Element], depth: Size) fails Refusal {
+fn Compiler.compile(edit self, elements: [Element], depth: Size) fails Refusal {
+  spec start = old @program.size
+
   claim if succeeds { has_depths(elements, @depths, depth) }
   claim if succeeds {
     @depths.keys() == (old @depths).keys() + hole_names(elements)
   }
 
   claim keeps_depths(old @depths, @depths)
+  claim @program.size >= start and @program[..start] == old @program
+  claim @fork_count >= old @fork_count
+  claim if succeeds {
+    every at in start..@program.size { loops_by_forks(@program, @fork_count, at) }
+  }
+
+  claim if succeeds {
+    every at in start..@program.size {
+      if @program[at] is :jump(target) { target >= start }
+    }
+  }
 
   for index, element in elements {
     spec before = @depths
@@ -80,13 +103,26 @@ fn Pattern.compile(edit self, elements: [Element], depth: Size) fails Refusal {
 //   again: the separator, if any
 //          jump to body
 //   exit:  leave
-fn Pattern.compile_repetition(edit self, repetition: Repetition, depth: Size) fails Refusal {
+fn Compiler.compile_repetition(edit self, repetition: Repetition, depth: Size) fails Refusal {
+  spec start = old @program.size
+
   claim if succeeds { has_depths(repetition.body, @depths, depth + 1) }
   claim if succeeds {
     @depths.keys() == (old @depths).keys() + hole_names(repetition.body)
   }
 
   claim keeps_depths(old @depths, @depths)
+  claim @program.size >= start and @program[..start] == old @program
+  claim @fork_count >= old @fork_count
+  claim if succeeds {
+    every at in start..@program.size { loops_by_forks(@program, @fork_count, at) }
+  }
+
+  claim if succeeds {
+    every at in start..@program.size {
+      if @program[at] is :jump(target) { target >= start }
+    }
+  }
 
   if could_repeat_forever(repetition) {
     fail Refusal { at: repetition.at, reason: :endless_repetition }
@@ -108,7 +144,18 @@ fn Pattern.compile_repetition(edit self, repetition: Repetition, depth: Size) fa
   }
 
   exit = @program.size
-  for at in forks {
+  spec unpatched = @program
+  spec earlier_forks = @fork_count
+  for index, at in forks {
+    invariant @program.size == exit and @fork_count >= earlier_forks
+    invariant every i in 0..exit {
+      if forks[..index].has(i) {
+        @program[i] is :fork(fork) and fork.number < @fork_count
+      } else {
+        @program[i] == unpatched[i]
+      }
+    }
+
     (preferred, fallback) = if is_bare_run(repetition) { (exit, at + 1) } else { (at + 1, exit) }
     @program[at] = :fork(Fork { number: @fork_count, preferred, fallback })
     @fork_count += 1
@@ -120,7 +167,7 @@ fn Pattern.compile_repetition(edit self, repetition: Repetition, depth: Size) fa
 }
 
 // Leaves room for an instruction that depends on what comes after it, and returns its index.
-fn Pattern.reserve(edit self) -> Size {
+fn Compiler.reserve(edit self) -> Size {
   @program.push(:jump(0))
   @program.size - 1
 }
