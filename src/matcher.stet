@@ -3,7 +3,7 @@
 import bitset { BitSet }
 import ./captures { Capture, Captures }
 import ./mismatch { Furthest }
-import ./patterns { Expected, Pattern }
+import ./patterns { Expected, Instruction, Pattern }
 import ./trees { Piece, Tree, skips_stay_inside }
 
 // An instruction's index, and the index of the piece that it's looking at.
@@ -30,6 +30,10 @@ fn search(pattern: Pattern, pieces: [Piece], edit furthest: Furthest) -> List<St
   proved require skips_stay_inside(pieces)
   claim terminates
 
+  // The search never takes exponential time. It runs through the program at most twice from the
+  // start, and from each branch of each fork at each piece.
+  claim fetch.calls.size <= (2 * fork_visits + 1) * 2 * pattern.program.size
+
   var step = Step { instruction: 0, piece: 0 }, trail = List<Step>(), retries = List<Retry>()
 
   // What can follow a fork depends only on the piece, so if it's reached there again, it has
@@ -40,20 +44,21 @@ fn search(pattern: Pattern, pieces: [Piece], edit furthest: Furthest) -> List<St
   spec var jumped_at = -1
 
   while step.instruction < pattern.program.size {
+    spec branches_left = 2 * untried(tried, fork_visits) + retries.size
+    spec fetches_left = (2 * branches_left + 1 + Int(jumped_at == -1)) * pattern.program.size
+      - min(step.instruction, pattern.program.size)
+
     invariant step.piece <= pieces.size
     invariant every retry in retries { retry.step.piece <= pieces.size }
     invariant jumped_at == -1
       or (pattern.program.get(jumped_at) is some(:jump(target))
         and target <= step.instruction < jumped_at
         and every between in target..step.instruction { pattern.program[between] is not :fork(_) })
-    decreases (
-      2 * untried(tried, fork_visits) + retries.size,
-      Int(jumped_at == -1),
-      pattern.program.size - step.instruction,
-    )
+    invariant fetch.calls.size + fetches_left <= (2 * fork_visits + 1) * 2 * pattern.program.size
+    decreases fetches_left
 
     spec tried_before = tried
-    next: Step? = match pattern.program[step.instruction] {
+    next: Step? = match fetch(pattern, step) {
       :require_next(expected) => if piece_after(expected, pieces, step.piece) is some(piece) {
         Step { instruction: step.instruction + 1, piece }
       } else {
@@ -97,6 +102,14 @@ fn search(pattern: Pattern, pieces: [Piece], edit furthest: Furthest) -> List<St
   }
 
   trail
+}
+
+// This is a function so that a claim can count its calls.
+inline fn fetch(pattern: Pattern, step: Step) -> read Instruction {
+  require step.instruction < pattern.program.size
+  from pattern
+
+  pattern.program[step.instruction]
 }
 
 // If the input has what's expected at `index`, returns the index of the piece after that.

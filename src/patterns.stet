@@ -1,7 +1,7 @@
 // Checks a pattern, and compiles it into instructions for the matcher.
 
 import ./refusal { Refusal }
-import ./syntax { Element, Mark, Repetition, hole_names }
+import ./syntax { Element, Mark, Repetition, element_count, hole_names }
 import ./trees { Bracket, Kind, Tree }
 import ./well_formed { loops_by_forks }
 
@@ -40,6 +40,9 @@ pub data Fork { number: Size, preferred: Size, fallback: Size }
 pub fn Pattern.new(trees: [Tree]) -> Pattern fails Refusal {
   claim if succeeds { has_depths(syntax.parse(trees), result.depths, 0) }
   claim if succeeds { result.depths.keys() == hole_names(syntax.parse(trees)) }
+  claim if succeeds {
+    result.fork_count <= result.program.size <= 6 * element_count(syntax.parse(trees)) + 1
+  }
 
   var compiler = Compiler {}
   compiler.compile(syntax.parse(trees), 0)
@@ -58,7 +61,10 @@ fn Compiler.compile(edit self, elements: [Element], depth: Size) fails Refusal {
 
   claim keeps_depths(old @depths, @depths)
   claim @program.size >= start and @program[..start] == old @program
-  claim @fork_count >= old @fork_count
+  claim if succeeds {
+    0 <= @fork_count - old @fork_count <= @program.size - start <= 6 * element_count(elements)
+  }
+
   claim if succeeds {
     every at in start..@program.size { loops_by_forks(@program, @fork_count, at) }
   }
@@ -113,7 +119,13 @@ fn Compiler.compile_repetition(edit self, repetition: Repetition, depth: Size) f
 
   claim keeps_depths(old @depths, @depths)
   claim @program.size >= start and @program[..start] == old @program
-  claim @fork_count >= old @fork_count
+  claim if succeeds {
+    0
+      <= @fork_count - old @fork_count
+      <= @program.size - start
+      <= 6 + 6 * element_count(repetition.body)
+  }
+
   claim if succeeds {
     every at in start..@program.size { loops_by_forks(@program, @fork_count, at) }
   }
@@ -147,7 +159,7 @@ fn Compiler.compile_repetition(edit self, repetition: Repetition, depth: Size) f
   spec unpatched = @program
   spec earlier_forks = @fork_count
   for index, at in forks {
-    invariant @program.size == exit and @fork_count >= earlier_forks
+    invariant @program.size == exit and @fork_count == earlier_forks + index
     invariant every i in 0..exit {
       if forks[..index].has(i) {
         @program[i] is :fork(fork) and fork.number < @fork_count

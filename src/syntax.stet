@@ -34,6 +34,15 @@ pub spec fn hole_names(elements: [Element]) -> [Text] {
   }
 }
 
+// How many elements there are, with those inside brackets and repetitions.
+pub spec fn element_count(elements: [Element]) -> Int {
+  elements.sum(element => match element {
+    :literal(_) | :hole(_) => 1
+    :brackets(inner) => 1 + element_count(inner.body)
+    :repetition(inner) => 1 + element_count(inner.body)
+  })
+}
+
 // The trees of one group that haven't been parsed yet. `split_off` is the `=` of a `*=` or a `+=`
 // whose first half has just been read as a mark.
 type Reader { rest: [Tree], split_off: Token? = none }
