@@ -3,14 +3,18 @@
 import ./refusal { Refusal }
 import ./syntax { Element, Mark, Repetition, element_count, hole_names }
 import ./trees { Bracket, Kind, Tree }
-import ./well_formed { loops_by_forks }
+import ./well_formed { Scope, Span, keeps_scope, loops_by_forks }
 
 pub type Pattern {
   // How many repetitions each hole is inside. A hole's number is its place in this map.
   pub readonly depths: Map<Text, Size>,
   internal readonly program: List<Instruction>,
   internal readonly fork_count: Size,
+  internal readonly scopes: ProofOnly<List<Scope>>,
 }
+  claim @scopes.size == @program.size + 1
+  claim @scopes.first() == Scope {} and @scopes.last() == Scope { finished: @depths.size }
+  claim every at in 0..@program.size { keeps_scope(@program, @scopes, @depths.values(), at) }
   claim every at in 0..@program.size { loops_by_forks(@program, @fork_count, at) }
 
 // A pattern that's partly compiled.
@@ -18,6 +22,7 @@ type Compiler {
   depths: Map<Text, Size> = Map(),
   program: List<Instruction> = [],
   fork_count: Size = 0,
+  scopes: ProofOnly<List<Scope>> = proof_only([Scope {}]),
 }
 
 // What a pattern needs next.
@@ -46,52 +51,44 @@ pub fn Pattern.new(trees: [Tree]) -> Pattern fails Refusal {
 
   var compiler = Compiler {}
   compiler.compile(syntax.parse(trees), 0)
-  compiler.program.push(:require_next(:end_of_input))
-  Compiler { depths, program, fork_count } = take compiler
-  Pattern { depths, program, fork_count }
+  compiler.emit(:require_next(:end_of_input))
+  Compiler { depths, program, fork_count, scopes } = take compiler
+  Pattern { depths, program, fork_count, scopes }
 }
 
 fn Compiler.compile(edit self, elements: [Element], depth: Size) fails Refusal {
-  spec start = old @program.size
-
+  proved require @is_ready_for(hole_names(elements).size, depth)
   claim if succeeds { has_depths(elements, @depths, depth) }
   claim if succeeds {
     @depths.keys() == (old @depths).keys() + hole_names(elements)
   }
 
-  claim keeps_depths(old @depths, @depths)
-  claim @program.size >= start and @program[..start] == old @program
+  claim if succeeds { @extends(old self, depth) }
   claim if succeeds {
-    0 <= @fork_count - old @fork_count <= @program.size - start <= 6 * element_count(elements)
-  }
-
-  claim if succeeds {
-    every at in start..@program.size { loops_by_forks(@program, @fork_count, at) }
-  }
-
-  claim if succeeds {
-    every at in start..@program.size {
-      if @program[at] is :jump(target) { target >= start }
-    }
+    @program.size <= old @program.size + 6 * element_count(elements)
   }
 
   for index, element in elements {
+    invariant @depths.keys() == (old @depths).keys() + hole_names(elements[..index])
+    invariant @extends(old self, depth)
+
     spec before = @depths
+    prove hole_names(elements[..=index]).size <= hole_names(elements).size
     match element {
-      :literal(token) => @program.push(:require_next(:token(token.kind, token.text)))
+      :literal(token) => @emit(:require_next(:token(token.kind, token.text)))
       :hole(hole) => {
         if @depths.has(hole.name) {
           fail Refusal { at: hole.at, reason: :duplicate_hole(hole.name) }
         }
 
-        @program.push(:capture(@depths.size))
-        @program.push(:require_next(:any_tree))
+        @emit(:capture(@depths.size))
+        @emit(:require_next(:any_tree))
         @depths[hole.name] = depth
       }
       :brackets(inner) => {
-        @program.push(:require_next(:open(inner.bracket)))
+        @emit(:require_next(:open(inner.bracket)))
         @compile(inner.body, depth)
-        @program.push(:require_next(:close(inner.bracket)))
+        @emit(:require_next(:close(inner.bracket)))
       }
       :repetition(inner) => @compile_repetition(inner, depth)
     }
@@ -110,30 +107,15 @@ fn Compiler.compile(edit self, elements: [Element], depth: Size) fails Refusal {
 //          jump to body
 //   exit:  leave
 fn Compiler.compile_repetition(edit self, repetition: Repetition, depth: Size) fails Refusal {
-  spec start = old @program.size
-
+  proved require @is_ready_for(hole_names(repetition.body).size, depth)
   claim if succeeds { has_depths(repetition.body, @depths, depth + 1) }
   claim if succeeds {
     @depths.keys() == (old @depths).keys() + hole_names(repetition.body)
   }
 
-  claim keeps_depths(old @depths, @depths)
-  claim @program.size >= start and @program[..start] == old @program
+  claim if succeeds { @extends(old self, depth) }
   claim if succeeds {
-    0
-      <= @fork_count - old @fork_count
-      <= @program.size - start
-      <= 6 + 6 * element_count(repetition.body)
-  }
-
-  claim if succeeds {
-    every at in start..@program.size { loops_by_forks(@program, @fork_count, at) }
-  }
-
-  claim if succeeds {
-    every at in start..@program.size {
-      if @program[at] is :jump(target) { target >= start }
-    }
+    @program.size <= old @program.size + 6 + 6 * element_count(repetition.body)
   }
 
   if could_repeat_forever(repetition) {
@@ -142,17 +124,17 @@ fn Compiler.compile_repetition(edit self, repetition: Repetition, depth: Size) f
 
   first_hole = @depths.size
   entrance = @reserve()
+  spec span = Span { first: first_hole, end: first_hole + hole_names(repetition.body).size }
+  @scopes = proof_only(@scopes[..=entrance] + [@scopes[entrance].inside(span)])
   var forks = List<Size>()
   if repetition.mark != :one_or_more { forks.push(@reserve()) }
   body = @program.size
   @compile(repetition.body, depth + 1)
   if repetition.mark != :zero_or_one {
     forks.push(@reserve())
-    if repetition.separator is some(token) {
-      @program.push(:require_next(:token(token.kind, token.text)))
-    }
+    if repetition.separator is some(token) { @emit(:require_next(:token(token.kind, token.text))) }
 
-    @program.push(:jump(body))
+    @emit(:jump(body))
   }
 
   exit = @program.size
@@ -162,7 +144,10 @@ fn Compiler.compile_repetition(edit self, repetition: Repetition, depth: Size) f
     invariant @program.size == exit and @fork_count == earlier_forks + index
     invariant every i in 0..exit {
       if forks[..index].has(i) {
-        @program[i] is :fork(fork) and fork.number < @fork_count
+        @program[i] is :fork(fork)
+          and fork.number < @fork_count
+          and (fork.preferred == exit or fork.preferred == i + 1)
+          and (fork.fallback == exit or fork.fallback == i + 1)
       } else {
         @program[i] == unpatched[i]
       }
@@ -175,12 +160,17 @@ fn Compiler.compile_repetition(edit self, repetition: Repetition, depth: Size) f
 
   holes = Holes { first: first_hole, end: @depths.size }
   @program[entrance] = :enter(holes)
-  @program.push(:leave(holes, repetition.mark))
+  @emit(:leave(holes, repetition.mark))
+}
+
+fn Compiler.emit(edit self, take instruction: Instruction) {
+  @scopes = proof_only(@scopes + [@scope().after(instruction)])
+  @program.push(instruction)
 }
 
 // Leaves room for an instruction that depends on what comes after it, and returns its index.
 fn Compiler.reserve(edit self) -> Size {
-  @program.push(:jump(0))
+  @emit(:jump(0))
   @program.size - 1
 }
 
@@ -211,6 +201,37 @@ pub spec fn has_depths(elements: [Element], depths: Map<Text, Size>, level: Int)
       :repetition(inner) => has_depths(inner.body, depths, level + 1)
     }
   }
+}
+
+// The scope of the next instruction.
+spec fn Compiler.scope(self) -> Scope { @scopes.last() else Scope {} }
+
+// It's inside `depth` repetitions, each of which has the next `hole_count` holes.
+spec fn Compiler.is_ready_for(self, hole_count: Int, depth: Int) -> Bool {
+  @scopes.size == @program.size + 1
+    and @scope().open.size == depth
+    and (depth > 0 or @scope().finished == @depths.size)
+    and every span in @scope().open {
+      span.first <= @depths.size and @depths.size + hole_count <= span.end
+    }
+}
+
+// It has added some whole elements to what it had before, and their instructions are well formed.
+spec fn Compiler.extends(self, before: Compiler, depth: Int) -> Bool {
+  start = before.program.size
+  before.program.is_prefix_of(@program)
+    and before.scopes.is_prefix_of(@scopes)
+    and before.depths.values().is_prefix_of(@depths.values())
+    and keeps_depths(before.depths, @depths)
+    and 0 <= @fork_count - before.fork_count <= @program.size - start
+    and @scopes.size == @program.size + 1
+    and @scope() == (if depth == 0 { Scope { finished: @depths.size } } else { before.scope() })
+    and every hole in before.depths.size..@depths.size { @depths.values()[hole] >= depth }
+    and every at in start..@program.size { keeps_scope(@program, @scopes, @depths.values(), at) }
+    and every at in start..@program.size { loops_by_forks(@program, @fork_count, at) }
+    and every at in start..@program.size {
+      if @program[at] is :jump(target) { target >= start }
+    }
 }
 
 spec fn keeps_depths(before: Map<Text, Size>, after: Map<Text, Size>) -> Bool {
