@@ -17,3 +17,30 @@ Capture is Shown {
 
 // Each hole's capture, by its name, in the pattern's order.
 pub type Captures = Map<Text, Capture>
+
+// Each of its trees is under exactly `depth` levels of `many`, and there's no deeper level.
+pub spec fn Capture.has_depth(self, depth: Int) -> Bool {
+  match self {
+    :one(_) => depth == 0
+    :many(items) => depth > 0 and every item in items { item.has_depth(depth - 1) }
+  }
+}
+
+// Each of its trees equals one of these, positions and all.
+pub spec fn Capture.is_drawn_from(self, trees: [Tree]) -> Bool {
+  match self {
+    :one(tree) => trees.has(tree)
+    :many(items) => every item in items { item.is_drawn_from(trees) }
+  }
+}
+
+// Each hole has a capture, which is nested as deep as the hole is, and there are no others.
+pub spec fn are_nested_as(captures: Captures, depths: Map<Text, Size>) -> Bool {
+  captures.keys() == depths.keys() and every name, depth in depths {
+    captures.get(name) is some(captured) and captured.has_depth(depth)
+  }
+}
+
+pub spec fn are_drawn_from(captures: Captures, trees: [Tree]) -> Bool {
+  every _, captured in captures { captured.is_drawn_from(trees) }
+}

@@ -1,10 +1,11 @@
 // Runs a pattern's instructions over flattened input, and backtracks when one doesn't fit.
 
 import bitset { BitSet }
-import ./captures { Capture, Captures }
+import ./captures { Capture, Captures, are_drawn_from, are_nested_as }
 import ./mismatch { Furthest }
 import ./patterns { Expected, Instruction, Pattern }
-import ./trees { Piece, Tree, skips_stay_inside }
+import ./trees { Piece, Tree, skips_stay_inside, trees_at }
+import ./well_formed { Scope, keeps_scope }
 
 // An instruction's index, and the index of the piece that it's looking at.
 type Step { instruction: Size, piece: Size }
@@ -16,6 +17,8 @@ pub type Attempt = matched(Captures) | missed(Furthest)
 
 pub fn attempt(pattern: Pattern, pieces: [Piece]) -> Attempt {
   proved require skips_stay_inside(pieces)
+  claim if result is :matched(captures) { are_nested_as(captures, pattern.depths) }
+  claim if result is :matched(captures) { are_drawn_from(captures, trees_at(pieces)) }
   claim terminates
 
   var furthest = Furthest {}
@@ -28,6 +31,7 @@ fn search(pattern: Pattern, pieces: [Piece], edit furthest: Furthest) -> List<St
   spec fork_visits = (pieces.size + 1) * pattern.fork_count
 
   proved require skips_stay_inside(pieces)
+  claim if result is some(trail) { is_whole_trail(pattern, pieces, trail) }
   claim terminates
 
   // The search never takes exponential time. It runs through the program at most twice from the
@@ -42,11 +46,31 @@ fn search(pattern: Pattern, pieces: [Piece], edit furthest: Furthest) -> List<St
 
   // The jump that has been taken since the last fork or retry, if any.
   spec var jumped_at = -1
+  spec var has_just_captured = false
 
   while step.instruction < pattern.program.size {
+    spec settled = trail.size - Int(has_just_captured)
     spec branches_left = 2 * untried(tried, fork_visits) + retries.size
     spec fetches_left = (2 * branches_left + 1 + Int(jumped_at == -1)) * pattern.program.size
       - min(step.instruction, pattern.program.size)
+
+    invariant is_trail(pattern, trail) and settled >= 0
+    invariant pattern.scopes.get(step.instruction) == scope_after(pattern, trail, trail.size)
+    invariant every taken in trail[..settled] { captures_a_tree(pattern, pieces, taken) }
+    invariant if settled < trail.size {
+      pattern.program.get(step.instruction) is some(:require_next(:any_tree))
+        and trail[settled].piece == step.piece
+    }
+
+    invariant every retry in retries {
+      retry.trail_size <= settled
+        and pattern.scopes.get(retry.step.instruction)
+          == scope_after(pattern, trail, retry.trail_size)
+    }
+
+    invariant every j in 0..retries.size {
+      every i in 0..j { retries[i].trail_size <= retries[j].trail_size }
+    }
 
     invariant step.piece <= pieces.size
     invariant every retry in retries { retry.step.piece <= pieces.size }
@@ -57,6 +81,7 @@ fn search(pattern: Pattern, pieces: [Piece], edit furthest: Furthest) -> List<St
     invariant fetch.calls.size + fetches_left <= (2 * fork_visits + 1) * 2 * pattern.program.size
     decreases fetches_left
 
+    prove keeps_scope(pattern.program, pattern.scopes, pattern.depths.values(), step.instruction)
     spec tried_before = tried
     next: Step? = match fetch(pattern, step) {
       :require_next(expected) => if piece_after(expected, pieces, step.piece) is some(piece) {
@@ -88,6 +113,7 @@ fn search(pattern: Pattern, pieces: [Piece], edit furthest: Furthest) -> List<St
       one_more_tried(tried_before, tried, visit, fork_visits)
     }
 
+    spec has_just_captured = pattern.program[step.instruction] is :capture(_)
     spec jumped_at = match pattern.program[step.instruction] {
       :jump(_) => Int(step.instruction)
       :fork(_) => -1
@@ -127,11 +153,26 @@ fn piece_after(expected: Expected, pieces: [Piece], index: Size) -> Size? {
 
 // Builds the captures by replaying the trail, so nothing is copied for a path that failed.
 fn collect(pattern: Pattern, pieces: [Piece], trail: [Step]) -> Captures {
+  proved require is_whole_trail(pattern, pieces, trail)
+  claim are_nested_as(result, pattern.depths)
+  claim are_drawn_from(result, trees_at(pieces))
+  claim never panics
+
   // Each hole has a stack of unfinished lists: one for each repetition that it's in at the moment,
   // above one that will hold its finished capture.
   var stacks = List<List<List<Capture>>>.filled(pattern.depths.size, [[]])
   var entered_at = List<Size>()
-  for step in trail {
+  for index, step in trail {
+    invariant stacks.size == pattern.depths.size
+    invariant every hole, stack in stacks {
+      is_stack_in(stack, hole, scope_after(pattern, trail, index))
+    }
+
+    invariant every hole, stack in stacks {
+      is_stack_of(stack, pattern.depths.values()[hole], trees_at(pieces))
+    }
+
+    prove keeps_scope(pattern.program, pattern.scopes, pattern.depths.values(), step.instruction)
     match pattern.program[step.instruction] {
       :capture(hole) => add_to_top(edit stacks[hole], :one(tree_at(pieces[step.piece])))
       :enter(holes) => {
@@ -150,8 +191,18 @@ fn collect(pattern: Pattern, pieces: [Piece], trail: [Step]) -> Captures {
     }
   }
 
+  spec finished = stacks
   var captures = Captures()
   for hole, name in pattern.depths.keys() {
+    invariant stacks.size == pattern.depths.size
+    invariant every later in hole..stacks.size { stacks[later] == finished[later] }
+    invariant captures.keys() == pattern.depths.keys()[..hole]
+    invariant every earlier in 0..hole {
+      captures.values()[earlier].has_depth(pattern.depths.values()[earlier])
+    }
+
+    invariant are_drawn_from(captures, trees_at(pieces))
+
     captures[name] = stacks[hole][0].pop() else panic("a match gives each hole a capture")
   }
 
@@ -167,6 +218,46 @@ fn tree_at(piece: Piece) -> Tree {
     :token(token) => :token(token)
     :open(group, _) => :group(group)
     :close(_) => panic("a hole never matches a closing bracket")
+  }
+}
+
+// The rest of this file is for the proofs above.
+
+// The scope that the first `count` steps of a trail lead to.
+spec fn scope_after(pattern: Pattern, trail: [Step], count: Int) -> Scope {
+  last = trail.get(count - 1) else return Scope {}
+  pattern.scopes.get(last.instruction + 1) else Scope {}
+}
+
+// Each step enters, leaves or captures, in the scope that the steps before it led to.
+spec fn is_trail(pattern: Pattern, trail: [Step]) -> Bool {
+  every index, step in trail {
+    pattern.program.get(step.instruction) is some(:capture(_) | :enter(_) | :leave(_, _))
+      and pattern.scopes.get(step.instruction) == scope_after(pattern, trail, index)
+  }
+}
+
+// If the step captures, there's a tree at its piece.
+spec fn captures_a_tree(pattern: Pattern, pieces: [Piece], step: Step) -> Bool {
+  pattern.program.get(step.instruction) is not some(:capture(_))
+    or pieces.get(step.piece) is some(:token(_) | :open(_, _))
+}
+
+spec fn is_whole_trail(pattern: Pattern, pieces: [Piece], trail: [Step]) -> Bool {
+  is_trail(pattern, trail)
+    and scope_after(pattern, trail, trail.size) == Scope { finished: pattern.depths.size }
+    and every step in trail { captures_a_tree(pattern, pieces, step) }
+}
+
+// A hole's stack has as many lists as the scope calls for, and its capture if that's finished.
+spec fn is_stack_in(stack: [List<Capture>], hole: Int, scope: Scope) -> Bool {
+  stack.size == 1 + scope.level(hole) and (hole >= scope.finished or stack[0].size > 0)
+}
+
+// Each list's items are a level shallower than those of the list below it.
+spec fn is_stack_of(stack: [List<Capture>], depth: Int, trees: [Tree]) -> Bool {
+  every level, items in stack {
+    every item in items { item.has_depth(depth - level) and item.is_drawn_from(trees) }
   }
 }
 

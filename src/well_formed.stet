@@ -25,6 +25,9 @@ pub spec fn Span.of(holes: Holes) -> Span { Span { first: holes.first, end: hole
 
 pub spec fn Span.has(self, hole: Int) -> Bool { @first <= hole < @end }
 
+// How many of the open repetitions have this hole.
+pub spec fn Scope.level(self, hole: Int) -> Int { @open.count(span => span.has(hole)) }
+
 pub spec fn Scope.inside(self, span: Span) -> Scope { Scope { ..self, open: @open + [span] } }
 
 pub spec fn Scope.after(self, instruction: Instruction) -> Scope {
