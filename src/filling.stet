@@ -1,6 +1,7 @@
 // Fills a checked template from captures.
 
 import ./captures { Capture, Captures }
+import ./parts { all_are_present, has_parts, has_rounds, outer_parts_are_present }
 import ./syntax { Element, Hole, Mark, Repetition }
 import ./trees { Group, Lexeme, Position, Tree, lexemes_of }
 
@@ -29,6 +30,7 @@ FillError is Shown {
 // `rounds` says which round each enclosing repetition is in, the outermost first.
 pub fn fill(elements: [Element], captures: Captures, rounds: [Int], edit output: List<Tree>)
     fails FillError {
+  proved require has_parts(elements, captures, rounds)
   claim succeeds
     == (is_even(elements, captures, rounds) and keeps_marks(elements, captures, rounds))
   claim if succeeds {
@@ -61,6 +63,7 @@ fn fill_rounds(repetition: Repetition, captures: Captures, rounds: [Int], edit o
     fails FillError {
   spec count = longest(repetition.body, captures, rounds)
 
+  proved require has_rounds(repetition, captures, rounds)
   claim succeeds
     == (all_have_length(repetition.body, captures, rounds, count)
       and allows(repetition.mark, count)
@@ -85,8 +88,10 @@ fn fill_rounds(repetition: Repetition, captures: Captures, rounds: [Int], edit o
 // repetitions all get that tree.
 fn current(hole: Hole, captures: Captures, rounds: [Int]) -> read Capture {
   from captures
+  proved require part_of(captures, hole.name, rounds) is not none
   claim part_of(captures, hole.name, rounds) is some(wanted) and wanted == result
 
+  proof outer_parts_are_present(captures, hole.name, rounds)
   var part: read Capture =
     captures.get(hole.name) else panic("a template's holes are its pattern's")
   for index, round in rounds {
@@ -101,6 +106,8 @@ fn current(hole: Hole, captures: Captures, rounds: [Int]) -> read Capture {
 fn round_count(repetition: Repetition, captures: Captures, rounds: [Int]) -> Size fails FillError {
   spec count = longest(repetition.body, captures, rounds)
 
+  proved require all_are_present(repetition.body, captures, rounds)
+  proved require not sizes_in(repetition.body, captures, rounds).is_empty()
   claim if succeeds { result == count }
   claim succeeds
     == (all_have_length(repetition.body, captures, rounds, count)
@@ -124,6 +131,7 @@ fn round_count(repetition: Repetition, captures: Captures, rounds: [Int]) -> Siz
 
 // The length of each capture in the elements that's still a list in these rounds.
 fn lengths_in(elements: [Element], captures: Captures, rounds: [Int]) -> List<Length> {
+  proved require all_are_present(elements, captures, rounds)
   claim result.map(length => Int(length.size)) == sizes_in(elements, captures, rounds)
 
   var lengths = List<Length>()

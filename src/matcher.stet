@@ -3,7 +3,7 @@
 import bitset { BitSet }
 import ./captures { Capture, Captures, are_drawn_from, are_nested_as }
 import ./mismatch { Furthest }
-import ./patterns { Expected, Instruction, Pattern }
+import ./patterns { Expected, Fork, Instruction, Pattern }
 import ./trees { Piece, Tree, skips_stay_inside, trees_at }
 import ./well_formed { Scope, keeps_scope }
 
@@ -94,7 +94,7 @@ fn search(pattern: Pattern, pieces: [Piece], edit furthest: Furthest) -> List<St
         trail.push(step)
         Step { ..step, instruction: step.instruction + 1 }
       }
-      :fork(fork) => if tried.add(step.piece * pattern.fork_count + fork.number) {
+      :fork(fork) => if tried.add(visit_number(pattern, fork, step.piece)) {
         retries.push(Retry {
           step: Step { ..step, instruction: fork.fallback },
           trail_size: trail.size,
@@ -128,6 +128,12 @@ fn search(pattern: Pattern, pieces: [Piece], edit furthest: Furthest) -> List<St
   }
 
   trail
+}
+
+// A number for each fork at each piece. It's too large for a Size only if a set that held it would
+// take petabytes.
+fn visit_number(pattern: Pattern, fork: Fork, piece: Size) -> Size {
+  piece * pattern.fork_count + fork.number
 }
 
 // This is a function so that a claim can count its calls.

@@ -4,6 +4,7 @@ import ./captures { Captures }
 import ./filling { FillError }
 import ./matcher { attempt }
 import ./mismatch { Furthest, Mismatch }
+import ./parts
 import ./patterns { Pattern }
 import ./refusal { Refusal }
 import ./lexer { TextError, tokenize }
@@ -13,6 +14,7 @@ import ./trees { Tree, flatten, lexemes_of }
 
 pub type Rule { pub readonly pattern: Pattern, template: List<Element> }
   claim templates.is_deep_enough(@template, @pattern.depths, 0)
+  claim templates.is_driven(@template, @pattern.depths, 0)
 
 // Defines a rule from tokens, such as those of a definition in the caller's own language.
 pub fn Rule.new(pattern: [Tree], template: [Tree]) -> Rule fails Refusal {
@@ -93,6 +95,9 @@ pub fn expand(rules: [Rule], input: [Tree]) -> Expansion fails Mismatch | FillEr
     }
   }
 
+  claim terminates
+  claim never panics except ["deep recursion", matcher.visit_number]
+
   pieces = flatten(input)
   var furthest = Furthest {}
   for index, rule in rules {
@@ -111,6 +116,7 @@ pub fn expand(rules: [Rule], input: [Tree]) -> Expansion fails Mismatch | FillEr
     match attempt(rule.pattern, pieces) {
       :missed(reached) => furthest.merge(reached)
       :matched(captures) => {
+        proof parts.checked_template_has_parts(rule.template, captures, rule.pattern.depths)
         var output = List<Tree>()
         filling.fill(rule.template, captures, [], edit output)
         return Expansion { rule: index, captures, output }
