@@ -19,6 +19,7 @@ pub type Token = trees.Token
 pub type Bracket = trees.Bracket
 pub type Group = trees.Group
 pub type Tree = trees.Tree
+pub type Lexeme = trees.Lexeme  // Only claims use this.
 
 pub type TextError = lexer.TextError
 pub type TextProblem = lexer.TextProblem
@@ -51,11 +52,78 @@ pub fn render(input: [Tree]) -> Text { trees.render(input) }
 // Fills the template of the first rule whose pattern matches all of the input. If none does, the
 // Mismatch has the furthest point that any of them reached.
 pub fn expand(choices: [Rule], input: [Tree]) -> Expansion fails Mismatch | FillError {
+  // The rule that's used is the first whose pattern `capture` accepts, and it has those captures.
+  claim if succeeds {
+    result.rule < choices.size
+      and identical(capture(choices[result.rule].pattern, input), result.captures)
+      and every earlier in choices[..result.rule] { capture(earlier.pattern, input) fails _ }
+  }
+
+  claim if succeeds {
+    captures.are_nested_as(result.captures, choices[result.rule].pattern.depths)
+  }
+
+  claim if succeeds {
+    captures.are_drawn_from(result.captures, trees.subtrees(input))
+  }
+
+  // Lists that were repeated together had equal lengths. The output has just the tokens and
+  // brackets that the template calls for, with their positions.
+  claim if succeeds {
+    choices[result.rule].can_fill(result.captures)
+      and trees.lexemes_of(result.output) == choices[result.rule].lexemes_due(result.captures)
+  }
+
+  // Filling only fails if the first matching rule's lists have unequal lengths, or break a mark.
+  claim if fails FillError(_) {
+    any index, rule in choices {
+      capture(rule.pattern, input) returns captured
+        and not rule.can_fill(captured)
+        and every earlier in choices[..index] { capture(earlier.pattern, input) fails _ }
+    }
+  }
+
+  // A mismatch means that no rule matches, and its point is the furthest of theirs.
+  claim if fails Mismatch(furthest) {
+    (every rule in choices {
+      capture(rule.pattern, input) fails missed and missed.index <= furthest.index
+    })
+      and (choices.is_empty() or any rule in choices {
+        capture(rule.pattern, input) fails missed and missed.index == furthest.index
+      })
+  }
+
+  // It lists all that was expected by the rules that got so far, and nothing else.
+  claim if fails Mismatch(furthest) {
+    every wanted: Expected {
+      furthest.expected.has(wanted) == any rule in choices {
+        capture(rule.pattern, input) fails missed
+          and missed.index == furthest.index
+          and missed.expected.has(wanted)
+      }
+    }
+  }
+
+  claim if fails Mismatch(furthest) { furthest.points_into(trees.lexemes_of(input)) }
+  claim terminates
+  claim never panics except ["deep recursion", matcher.visit_number]
+
   rules.expand(choices, input)
 }
 
 // Matches one pattern against all of the input, for a caller that needs no template.
 pub fn capture(pattern: Pattern, input: [Tree]) -> Captures fails Mismatch {
+  // Each hole gets a capture that's nested as deep as it is, and is made of the input's own trees.
+  // Which input is accepted, and which tree goes where, are only tested.
+  claim if succeeds { captures.are_nested_as(result, pattern.depths) }
+  claim if succeeds { captures.are_drawn_from(result, trees.subtrees(input)) }
+
+  // A mismatch shows the token or bracket that's at its index. That it's the furthest is only
+  // tested.
+  claim if fails missed { missed.points_into(trees.lexemes_of(input)) }
+  claim terminates
+  claim never panics except [matcher.visit_number]
+
   pieces = trees.flatten(input)
   match matcher.attempt(pattern, pieces) {
     :matched(captured) => captured

@@ -19,6 +19,7 @@ pub fn attempt(pattern: Pattern, pieces: [Piece]) -> Attempt {
   proved require skips_stay_inside(pieces)
   claim if result is :matched(captures) { are_nested_as(captures, pattern.depths) }
   claim if result is :matched(captures) { are_drawn_from(captures, trees_at(pieces)) }
+  claim if result is :missed(reached) { reached.piece <= pieces.size }
   claim terminates
 
   var furthest = Furthest {}
@@ -32,6 +33,7 @@ fn search(pattern: Pattern, pieces: [Piece], edit furthest: Furthest) -> List<St
 
   proved require skips_stay_inside(pieces)
   claim if result is some(trail) { is_whole_trail(pattern, pieces, trail) }
+  claim furthest.piece <= max(old furthest.piece, pieces.size)
   claim terminates
 
   // The search never takes exponential time. It runs through the program at most twice from the

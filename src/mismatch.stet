@@ -1,7 +1,7 @@
 // The furthest point that matching reached, and what would have let it go on.
 
 import ./patterns { Expected }
-import ./trees { Piece, Position }
+import ./trees { Lexeme, Piece, Position }
 
 // The index of the furthest piece at which a way of matching failed, and what was wanted there.
 pub data Furthest { piece: Size = 0, expected: Set<Expected> = Set() }
@@ -34,7 +34,18 @@ pub data Mismatch {
   expected: List<Expected>,
 }
 
+// `found` and `at` describe what the input has at `index`.
+pub spec fn Mismatch.points_into(self, input: [Lexeme]) -> Bool {
+  if input.get(@index) is some(there) {
+    @found is some(text) and text == there.text() and @at == there.at()
+  } else {
+    @index == input.size and @found is none and @at == input.last().map(last => last.at())
+  }
+}
+
 pub fn Furthest.report(self, pieces: [Piece]) -> Mismatch {
+  claim if @piece <= pieces.size { result.points_into(pieces.map(piece => piece.lexeme())) }
+
   found = pieces.get(@piece)
   Mismatch {
     index: @piece,

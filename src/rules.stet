@@ -5,12 +5,12 @@ import ./filling { FillError }
 import ./matcher { attempt }
 import ./mismatch { Furthest, Mismatch }
 import ./parts
-import ./patterns { Pattern }
+import ./patterns { Expected, Pattern }
 import ./refusal { Refusal }
 import ./lexer { TextError, tokenize }
 import ./syntax { Element, hole_names }
 import ./templates
-import ./trees { Tree, flatten, lexemes_of }
+import ./trees { Lexeme, Tree, flatten, lexemes_of }
 
 pub type Rule { pub readonly pattern: Pattern, template: List<Element> }
   claim templates.is_deep_enough(@template, @pattern.depths, 0)
@@ -52,6 +52,11 @@ pub spec fn Rule.can_fill(self, captures: Captures) -> Bool {
   filling.is_even(@template, captures, []) and filling.keeps_marks(@template, captures, [])
 }
 
+// The tokens and brackets that the template calls for, with every item of every list.
+pub spec fn Rule.lexemes_due(self, captures: Captures) -> [Lexeme] {
+  filling.lexemes_due(@template, captures, [])
+}
+
 // `rule` is the index of the rule that matched.
 pub data Expansion { rule: Size, captures: Captures, output: List<Tree> }
 
@@ -79,8 +84,7 @@ pub fn expand(rules: [Rule], input: [Tree]) -> Expansion fails Mismatch | FillEr
   }
 
   claim if succeeds {
-    lexemes_of(result.output)
-      == filling.lexemes_due(rules[result.rule].template, result.captures, [])
+    lexemes_of(result.output) == rules[result.rule].lexemes_due(result.captures)
   }
 
   claim if fails Mismatch(mismatch) {
@@ -95,6 +99,17 @@ pub fn expand(rules: [Rule], input: [Tree]) -> Expansion fails Mismatch | FillEr
     }
   }
 
+  claim if fails Mismatch(mismatch) {
+    every wanted: Expected {
+      mismatch.expected.has(wanted) == any rule in rules {
+        attempt(rule.pattern, flatten(input)) is :missed(reached)
+          and reached.piece == mismatch.index
+          and reached.expected.has(wanted)
+      }
+    }
+  }
+
+  claim if fails Mismatch(mismatch) { mismatch.points_into(lexemes_of(input)) }
   claim terminates
   claim never panics except ["deep recursion", matcher.visit_number]
 
@@ -110,6 +125,14 @@ pub fn expand(rules: [Rule], input: [Tree]) -> Expansion fails Mismatch | FillEr
     } else {
       any earlier in rules[..index] {
         attempt(earlier.pattern, pieces) is :missed(reached) and reached.piece == furthest.piece
+      }
+    }
+
+    invariant every wanted: Expected {
+      furthest.expected.has(wanted) == any earlier in rules[..index] {
+        attempt(earlier.pattern, pieces) is :missed(reached)
+          and reached.piece == furthest.piece
+          and reached.expected.has(wanted)
       }
     }
 

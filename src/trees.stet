@@ -33,6 +33,21 @@ pub fn Tree.at(self) -> Position {
 // A token or a bracket, with its position.
 pub spec type Lexeme = token(Token) | open(Bracket, Position) | close(Bracket, Position)
 
+pub spec fn Lexeme.text(self) -> Str {
+  match self {
+    :token(token) => token.text
+    :open(bracket, _) => bracket.opener
+    :close(bracket, _) => bracket.closer
+  }
+}
+
+pub spec fn Lexeme.at(self) -> Position {
+  match self {
+    :token(token) => token.at
+    :open(_, at) | :close(_, at) => at
+  }
+}
+
 // All that's written in some trees, in reading order.
 pub spec fn lexemes_of(trees: [Tree]) -> [Lexeme] {
   trees.flat_map(tree => match tree {
