@@ -43,11 +43,19 @@ pub type Length = filling.Length
 // Splits text into words, numbers, "strings" and symbols, nested by (), [] and {}. `source` names
 // the text in each position. Lines and columns count from 1, and offsets count bytes from 0.
 pub fn tokenize(text: Str, source: Str = "input") -> List<Tree> fails TextError {
+  claim terminates
+  claim never panics
+
   lexer.tokenize(text, source)
 }
 
 // Writes trees on one line, for people to read.
-pub fn render(input: [Tree]) -> Text { trees.render(input) }
+pub fn render(input: [Tree]) -> Text {
+  claim terminates
+  claim never panics
+
+  trees.render(input)
+}
 
 // Fills the template of the first rule whose pattern matches all of the input. If none does, the
 // Mismatch has the furthest point that any of them reached.

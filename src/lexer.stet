@@ -34,6 +34,10 @@ pub fn tokenize(text: Str, source: Str) -> List<Tree> fails TextError {
   var input = scan.new(text), open = List<OpenGroup>(), trees = List<Tree>()
   var at = Position { source: Frozen.of("{source}"), line: 1, column: 1, offset: 0 }
   loop {
+    invariant 0 <= at.offset <= input.offset() and input.text == text
+    invariant at.line <= at.offset + 1 and at.column <= at.offset + 1
+    decreases input.remaining()
+
     _ = input.eat_chars_while(c => c.is_space())
     advance(edit at, input.text_since(at.offset))
     if input.is_at_end() { break }

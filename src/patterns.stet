@@ -1,7 +1,7 @@
 // Checks a pattern, and compiles it into instructions for the matcher.
 
-import ./refusal { Refusal }
-import ./syntax { Element, Mark, Repetition, element_count, hole_names }
+import ./refusal { Refusal, max_nesting }
+import ./syntax { Element, Mark, Repetition, element_count, height, hole_names }
 import ./trees { Bracket, Kind, Tree }
 import ./well_formed { Scope, Span, keeps_scope, loops_by_forks }
 
@@ -49,6 +49,9 @@ pub fn Pattern.new(trees: [Tree]) -> Pattern fails Refusal {
     result.fork_count <= result.program.size <= 6 * element_count(syntax.parse(trees)) + 1
   }
 
+  claim terminates
+  claim never panics except ["deep recursion"]
+
   var compiler = Compiler {}
   compiler.compile(syntax.parse(trees), 0)
   compiler.emit(:require_next(:end_of_input))
@@ -58,6 +61,7 @@ pub fn Pattern.new(trees: [Tree]) -> Pattern fails Refusal {
 
 fn Compiler.compile(edit self, elements: [Element], depth: Size) fails Refusal {
   proved require @is_ready_for(hole_names(elements).size, depth)
+  proved require depth + height(elements) <= max_nesting
   claim if succeeds { has_depths(elements, @depths, depth) }
   claim if succeeds {
     @depths.keys() == (old @depths).keys() + hole_names(elements)
@@ -108,6 +112,7 @@ fn Compiler.compile(edit self, elements: [Element], depth: Size) fails Refusal {
 //   exit:  leave
 fn Compiler.compile_repetition(edit self, repetition: Repetition, depth: Size) fails Refusal {
   proved require @is_ready_for(hole_names(repetition.body).size, depth)
+  proved require depth + height(repetition.body) < max_nesting
   claim if succeeds { has_depths(repetition.body, @depths, depth + 1) }
   claim if succeeds {
     @depths.keys() == (old @depths).keys() + hole_names(repetition.body)
@@ -209,6 +214,7 @@ spec fn Compiler.scope(self) -> Scope { @scopes.last() else Scope {} }
 // It's inside `depth` repetitions, each of which has the next `hole_count` holes.
 spec fn Compiler.is_ready_for(self, hole_count: Int, depth: Int) -> Bool {
   @scopes.size == @program.size + 1
+    and @fork_count <= @program.size
     and @scope().open.size == depth
     and (depth > 0 or @scope().finished == @depths.size)
     and every span in @scope().open {

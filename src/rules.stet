@@ -36,6 +36,9 @@ pub fn Rule.new(pattern: [Tree], template: [Tree]) -> Rule fails Refusal {
         and templates.is_driven(parsed, checked.depths, 0))
   }
 
+  claim terminates
+  claim never panics except ["deep recursion"]
+
   compiled = Pattern(pattern)
   elements = syntax.parse(template)
   templates.check_against(elements, compiled.depths, 0)
@@ -44,6 +47,9 @@ pub fn Rule.new(pattern: [Tree], template: [Tree]) -> Rule fails Refusal {
 
 // Defines a rule from text. Its positions have the sources "pattern" and "template".
 pub fn Rule.parse(pattern: Str, template: Str) -> Rule fails TextError | Refusal {
+  claim terminates
+  claim never panics except ["deep recursion"]
+
   Rule(tokenize(pattern, "pattern"), tokenize(template, "template"))
 }
 

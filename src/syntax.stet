@@ -43,15 +43,37 @@ pub spec fn element_count(elements: [Element]) -> Int {
   })
 }
 
+// How deep the brackets and repetitions are nested.
+pub spec fn height(elements: [Element]) -> Int {
+  claim result >= 0
+  claim every element in elements { element.height() <= result }
+
+  last = elements.last() else return 0
+  max(height(elements[..elements.size - 1]), last.height())
+}
+
+pub spec fn Element.height(self) -> Int {
+  match self {
+    :literal(_) | :hole(_) => 0
+    :brackets(inner) => 1 + height(inner.body)
+    :repetition(inner) => 1 + height(inner.body)
+  }
+}
+
 // The trees of one group that haven't been parsed yet. `split_off` is the `=` of a `*=` or a `+=`
 // whose first half has just been read as a mark.
 type Reader { rest: [Tree], split_off: Token? = none }
 
-pub fn parse(trees: [Tree]) -> List<Element> fails Refusal { parse_nested(trees, 0) }
+pub fn parse(trees: [Tree]) -> List<Element> fails Refusal {
+  claim if succeeds { height(result) <= max_nesting }
+
+  parse_nested(trees, 0)
+}
 
 fn parse_nested(trees: [Tree], nesting: Int) -> List<Element> fails Refusal {
   require nesting <= max_nesting
   decreases (max_nesting - nesting, 1)
+  claim if succeeds { nesting + height(result) <= max_nesting }
   claim terminates
 
   var elements = List<Element>(), reader = Reader { rest: trees }
@@ -69,6 +91,7 @@ fn Reader.eat_element(edit self, nesting: Int) -> Element fails Refusal {
   require nesting <= max_nesting, not @rest.is_empty()
   decreases (max_nesting - nesting, 0)
   claim if succeeds { @rest.size < old @rest.size }
+  claim if succeeds { nesting + result.height() <= max_nesting }
 
   if @eat_literal() is some(token) { return :literal(token) }
 

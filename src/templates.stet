@@ -1,11 +1,12 @@
 // Checks that a template agrees with its pattern.
 
-import ./refusal { Refusal, TooShallow }
-import ./syntax { Element, hole_names }
+import ./refusal { Refusal, TooShallow, max_nesting }
+import ./syntax { Element, height, hole_names }
 
 // `depths` has the depth of each of the pattern's holes, and `level` is how many of the template's
 // repetitions the elements are inside.
 pub fn check_against(elements: [Element], depths: Map<Text, Size>, level: Int) fails Refusal {
+  proved require level + height(elements) <= max_nesting
   claim succeeds == (is_deep_enough(elements, depths, level) and is_driven(elements, depths, level))
   claim if succeeds {
     every name in hole_names(elements) { depths.has(name) }
