@@ -165,6 +165,17 @@ fn expect_furthest(mismatch: Mismatch, misses: Misses, input: [Tree]) {
   }
 }
 
+fn expect_agreement(pattern: Pattern, shapes: [Shape], input: [Tree]) {
+  var misses = Misses()
+  all = whole_readings(shapes, Level { trees: input, base: 0 }, :end_of_input, edit misses)
+  captures = capture(pattern, input) catch mismatch {
+    expect all.is_empty()
+    return expect_furthest(mismatch, misses, input)
+  }
+
+  expect all.first()?.captures == captures
+}
+
 test "captures and mismatches agree with a plain matcher" (seed: u32) {
   var rng = random.new(seed)
   breadth = each(Breadth.all)
@@ -184,16 +195,7 @@ test "captures and mismatches agree with a plain matcher" (seed: u32) {
     input = tokenize(palette.random_input(edit rng, shapes))
 
     // The plain matcher takes exponential time, so it only gets the start of a long input.
-    level = Level { trees: input.first_items(7), base: 0 }
-    var misses = Misses()
-    all = whole_readings(shapes, level, :end_of_input, edit misses)
-    captures = capture(pattern, level.trees) catch mismatch {
-      expect all.is_empty()
-      expect_furthest(mismatch, misses, level.trees)
-      continue
-    }
-
-    expect all.first()?.captures == captures
+    expect_agreement(pattern, shapes, input.first_items(7))
   }
 }
 
@@ -234,5 +236,29 @@ test "several rules agree with a plain matcher that tries each in turn" (seed: u
     expect winner == expansion.rule
     expect expansion.captures == fits[expansion.rule][0].captures
     expect render(expansion.output) == "{expansion.rule}"
+  }
+}
+
+// Each way to repeat the body.
+fn repeats_of(body: List<Shape>) -> List<Shape> {
+  endings: List<(Text?, Text)> = [(none, "*"), (none, "+"), (none, "?"), (",", "*"), (",", "+")]
+  endings.map(((separator, mark)) => Shape.repeat(Repeat { body, separator, mark }))
+}
+
+fn small_shapes(hole: Str) -> List<Shape> {
+  leaves: List<Shape> = [:token("a"), :hole(hole)]
+  leaves + leaves.flat_map(leaf => repeats_of([leaf]))
+}
+
+test "every repeated pair of small shapes agrees with the plain matcher, on every short input" {
+  var texts: List<Text> = [""]
+  for shorter in 0..15 { texts += ["{texts[shorter]} a", "{texts[shorter]} ,"] }
+  inputs = texts.map(text => tokenize(text))
+  expect inputs.count(input => input.size == 4) == 16
+
+  for shape in repeats_of([each(small_shapes("x")), each(small_shapes("y"))]) {
+    if is_endless([shape]) { continue }
+    pattern = Pattern(tokenize(spell([shape])))
+    for input in inputs { expect_agreement(pattern, [shape], input) }
   }
 }
