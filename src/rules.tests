@@ -28,3 +28,20 @@ test "a refusal says where the mistake is" {
     == "pattern:1:6: this mark runs into the symbol after it; put a space before the `=`"
   expect verdict("$x", "a (") == "template:1:3: this `(` is never closed"
 }
+
+test "a refusal says what to do about it" {
+  (pattern, template, advice) = each(
+    ("$", "", "write `$$`"),
+    ("$(a)", "", "needs `*`, `+` or `?`"),
+    ("$(a)+*", "", "put `$` before"),
+    ("$(a),?", "", "can't have a separator"),
+    ("$()*", "", "could repeat forever"),
+    ("", "$(a)*", "no capture in this repetition repeats"),
+  )
+  expect verdict(pattern, template).contains(advice)
+}
+
+test "a template's nesting is limited too" {
+  expect verdict("", "[".repeat(100_000) + "]".repeat(100_000))
+    == "template:1:201: brackets and repetitions are nested more than 200 deep"
+}

@@ -33,6 +33,7 @@ fn main() {
 
   deep = "[".repeat(1_000_000) + "]".repeat(1_000_000)
   expect_output("deep input", "$x", "($x)", deep, "({deep})")
+  expect_mismatch("a miss after deep input", "[$x] end", deep, 2_000_000)
 
   nested = "$(".repeat(200) + "$x" + ")+".repeat(200)
   expect_output("the deepest pattern", nested, nested, "a ".repeat(100), joined(100, " ", _ => "a"))
