@@ -76,6 +76,7 @@ fn fill_rounds(repetition: Repetition, captures: Captures, rounds: [Int], edit o
   }
 
   for round in 0..round_count(repetition, captures, rounds) {
+    // The output has the rounds so far.
     invariant lexemes_of(output)
       == lexemes_of(old output) + lexemes_of_rounds(repetition, captures, rounds, round)
 

@@ -48,6 +48,8 @@ fn search(pattern: Pattern, pieces: [Piece], edit furthest: Furthest) -> List<St
 
   // The jump that has been taken since the last fork or retry, if any.
   spec var jumped_at = -1
+
+  // A capture isn't settled until the next instruction has found a tree for it.
   spec var has_just_captured = false
 
   while step.instruction < pattern.program.size {
@@ -56,6 +58,7 @@ fn search(pattern: Pattern, pieces: [Piece], edit furthest: Furthest) -> List<St
     spec fetches_left = (2 * branches_left + 1 + Int(jumped_at == -1)) * pattern.program.size
       - min(step.instruction, pattern.program.size)
 
+    // The trail is a path to this instruction, and each settled capture has a tree.
     invariant is_trail(pattern, trail) and settled >= 0
     invariant pattern.scopes.get(step.instruction) == scope_after(pattern, trail, trail.size)
     invariant every taken in trail[..settled] { captures_a_tree(pattern, pieces, taken) }
@@ -64,6 +67,7 @@ fn search(pattern: Pattern, pieces: [Piece], edit furthest: Furthest) -> List<St
         and trail[settled].piece == step.piece
     }
 
+    // That will still be so after going back to any retry.
     invariant every retry in retries {
       retry.trail_size <= settled
         and pattern.scopes.get(retry.step.instruction)
@@ -74,6 +78,7 @@ fn search(pattern: Pattern, pieces: [Piece], edit furthest: Furthest) -> List<St
       every i in 0..j { retries[i].trail_size <= retries[j].trail_size }
     }
 
+    // The search ends, since it can't jump twice without using up one of a fork's branches.
     invariant step.piece <= pieces.size
     invariant every retry in retries { retry.step.piece <= pieces.size }
     invariant jumped_at == -1

@@ -129,8 +129,11 @@ fn Compiler.compile_repetition(edit self, repetition: Repetition, depth: Size) f
 
   first_hole = @depths.size
   entrance = @reserve()
+
+  // The `enter` is only written at the end, but its scope starts here.
   spec span = Span { first: first_hole, end: first_hole + hole_names(repetition.body).size }
   @scopes = proof_only(@scopes[..=entrance] + [@scopes[entrance].inside(span)])
+
   var forks = List<Size>()
   if repetition.mark != :one_or_more { forks.push(@reserve()) }
   body = @program.size
