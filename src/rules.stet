@@ -47,6 +47,12 @@ pub fn Rule.new(pattern: [Tree], template: [Tree]) -> Rule fails Refusal {
 
 // Defines a rule from text. Its positions have the sources "pattern" and "template".
 pub fn Rule.parse(pattern: Str, template: Str) -> Rule fails TextError | Refusal {
+  claim if tokenize(pattern, "pattern") returns left
+      and tokenize(template, "template") returns right {
+    succeeds == (Rule(left, right) succeeds)
+      and if succeeds { identical(result, Rule(left, right)) }
+  }
+
   claim terminates
   claim never panics except ["deep recursion"]
 
