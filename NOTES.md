@@ -7,6 +7,7 @@ SPEC.md is a brief, so these were decided here.
 - **Which reading wins when a pattern fits in several ways?** Earlier repetitions choose first, and take as many rounds as they can. But a bare run, `$($x)*` or `$($x)+`, takes as few as it can, or it would swallow the separators around it.
 - **May a capture be used deeper than it was captured?** Yes. The template's outermost repetitions step through it, and the inner ones repeat the same item.
 - **If the first matching pattern's template can't be filled, is the next pattern tried?** No. The first match wins, and the failure is reported.
+- **Should sizes be limited?** Not here, since the spec gives no limit. But memory can grow as a pattern's size times the input's, and `$($x $big)*` copies `$big` in each round. So rule 7 covers running out of memory only if the caller limits the size of what its users write.
 
 ## Rules that must always hold
 1. A template that uses a capture at too shallow a depth is refused when I define it, and not when someone uses it.
