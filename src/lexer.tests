@@ -26,6 +26,11 @@ test describe {
   "a\n)"            => "t:2:1: this `)` doesn't match an open bracket"
 }
 
+test "an emoji is one symbol, and none of it goes to the next word" {
+  emoji = each("➡\u{fe0f}", "👍\u{1f3fd}", "🇫🇷", "👩\u{200d}💻")
+  expect describe("x{emoji}y") == "word:x symbol:{emoji} word:y"
+}
+
 test "positions count lines, characters and bytes" {
   trees = tokenize("é (\r\n  \"a\nb\" c)", "t")
   :group(group) = trees[1] else panic("the second tree is a group")
