@@ -31,6 +31,31 @@ test "an emoji is one symbol, and none of it goes to the next word" {
   expect describe("x{emoji}y") == "word:x symbol:{emoji} word:y"
 }
 
+fn chars_with(property: Str) -> List<Char> {
+  ranges = unicode.property_ranges(property) else panic("Unicode has this property")
+  var chars = List<Char>()
+  for range in ranges.chunks(2) {
+    for code in range[0]..=range[1] { chars.push(Char(u32(code))) }
+  }
+
+  chars
+}
+
+test "any symbol keeps what's joined to it, and takes nothing from its neighbors" {
+  joined = each("", "\u{338}", "\u{fe0f}\u{20e3}", "\u{1f3fd}")
+  for c in chars_with("P") + chars_with("S") {
+    if `()[]{}"_`.contains("{c}") { continue }
+    expect describe("x {c}{joined}y") == "word:x symbol:{c}{joined} word:y"
+  }
+}
+
+test "an operator never ends inside a character" {
+  for operator in operators {
+    (start, last) = (operator[..operator.size - 1], operator[operator.size - 1..])
+    expect describe("{operator}\u{338}y") == "symbol:{start} symbol:{last}\u{338} word:y"
+  }
+}
+
 test "positions count lines, characters and bytes" {
   trees = tokenize("é (\r\n  \"a\nb\" c)", "t")
   :group(group) = trees[1] else panic("the second tree is a group")
