@@ -29,4 +29,4 @@ SPEC.md is a brief, so these were decided here.
 - Filling fails if a template's `+` repetition gets no rounds, or its `?` gets more than one.
 - "Furthest" goes by reading order, and not by source position. If rules tie, the mismatch lists what each expected.
 - Tokens that come from a template have the template's positions.
-- `tokenize` knows double-quoted strings with backslash escapes, and no comments. A symbol is one character, or one of `... .. :: := == != <= >= => -> && || += -= *= /=`.
+- `tokenize` knows double-quoted strings with backslash escapes, and no comments. A symbol is one character as a person sees it, such as a whole emoji or flag, or one of `... .. :: := == != <= >= => -> && || += -= *= /=`.

@@ -84,8 +84,19 @@ fn eat_token(edit input: scan.Scanner) -> Kind? {
 
   if eat_number(edit input) { return :number }
   if not input.eat_chars_while(is_word_char).is_empty() { return :word }
-  if not operators.any(operator => input.eat(operator)) { _ = input.next() }
+  _ = input.eat(leading_symbol(input.rest))
   :symbol
+}
+
+// An operator, or else one character as a person sees it, which may be several code points.
+fn leading_symbol(text: Str) -> Str {
+  for operator in operators {
+    if not text.starts_with(operator) { continue }
+    symbol = unicode.first_graphemes(text, operator.size)
+    if symbol == operator { return symbol }
+  }
+
+  unicode.first_graphemes(text, 1)
 }
 
 fn eat_rest_of_string(edit input: scan.Scanner) -> Bool {
