@@ -56,6 +56,12 @@ test "an operator never ends inside a character" {
   }
 }
 
+test "a byte-order mark isn't part of the first word, and takes no column" {
+  expect describe("\u{feff}table t") == "word:table word:t"
+  at = tokenize("\u{feff}table t", "t")[0].at()
+  expect "{at}+{at.offset}" == "t:1:1+3"
+}
+
 test "positions count lines, characters and bytes" {
   trees = tokenize("é (\r\n  \"a\nb\" c)", "t")
   :group(group) = trees[1] else panic("the second tree is a group")
