@@ -62,6 +62,21 @@ test "a byte-order mark isn't part of the first word, and takes no column" {
   expect "{at}+{at.offset}" == "t:1:1+3"
 }
 
+test "nothing invisible starts a token, or changes the one after it" {
+  before = each("", "a\n", "(a)")
+  after = each("", " b", "b", "1", "=>", "[]", `"b"`)
+  plain = describe(before + after)
+  for c in chars_with("Default_Ignorable_Code_Point") {
+    expect describe("{before}{c}{after}") == plain
+  }
+}
+
+test "what's invisible is kept in a string, and where a word is spelled with it" {
+  expect describe("\"\u{feff}\"") == "string:\"\u{feff}\""
+  word = each("می\u{200c}روم", "葛\u{e0100}")
+  expect describe("{word} b") == "word:{word} word:b"
+}
+
 test "positions count lines, characters and bytes" {
   trees = tokenize("é (\r\n  \"a\nb\" c)", "t")
   :group(group) = trees[1] else panic("the second tree is a group")
