@@ -30,3 +30,4 @@ SPEC.md is a brief, so these were decided here.
 - "Furthest" goes by reading order, and not by source position. If rules tie, the mismatch lists what each expected.
 - Tokens that come from a template have the template's positions.
 - `tokenize` knows double-quoted strings with backslash escapes, and no comments. A symbol is one character as a person sees it, such as a whole emoji or flag, or one of `... .. :: := == != <= >= => -> && || += -= *= /=`.
+- `tokenize` skips an invisible character, such as a byte-order mark or a zero-width space, where it would start a token. Columns count code points, apart from byte-order marks.

@@ -27,6 +27,9 @@ const operators: List<Text> = [
 const digits = ascii_set("0123456789")
 const digits_or_underscore = ascii_set("0123456789_")
 
+// Some editors start a file with this, and don't count it as a column.
+const byte_order_mark: Char = '\u{feff}'
+
 // A group that's still open, with the trees that came before it.
 type OpenGroup { bracket: Bracket, at: Position, before: List<Tree> }
 
@@ -38,7 +41,7 @@ pub fn tokenize(text: Str, source: Str) -> List<Tree> fails TextError {
     invariant at.line <= at.offset + 1 and at.column <= at.offset + 1
     decreases input.remaining()
 
-    _ = input.eat_chars_while(c => c.is_space())
+    _ = input.eat_chars_while(is_blank)
     advance(edit at, input.text_since(at.offset))
     if input.is_at_end() { break }
 
@@ -70,7 +73,7 @@ fn advance(edit at: Position, passed: Str) {
     if c == '\n' {
       at.line += 1
       at.column = 1
-    } else {
+    } else if c != byte_order_mark {
       at.column += 1
     }
   }
@@ -125,6 +128,10 @@ fn eat_digits_after(edit input: scan.Scanner, prefix: Str) -> Bool {
   input = ahead
   true
 }
+
+// What's skipped between tokens. An invisible character doesn't end a word, since some scripts
+// spell with them.
+fn is_blank(c: Char) -> Bool { c.is_space() or unicode.is_default_ignorable(c) }
 
 // Many scripts spell words with marks that aren't letters, so this says what a word can't have.
 fn is_word_char(c: Char) -> Bool {

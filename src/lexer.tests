@@ -96,19 +96,24 @@ test "what's rendered reads back as the same tokens" (text: Str) {
   expect describe(render(trees)) == describe(text)
 }
 
-test "each token is where its position says, and only spaces are left out" (text: Str) {
+fn shows_nothing(text: Str) -> Bool {
+  text.char_list().all(c => c.is_space() or unicode.is_default_ignorable(c))
+}
+
+test "each token is where its position says, and nothing visible is left out" (text: Str) {
   trees = tokenize(text, "t") catch _ { return }
   var end = 0
   for piece in flatten(trees) {
     at = piece.at()
-    expect text[end..at.offset].char_list().all(c => c.is_space())
+    expect shows_nothing(text[end..at.offset])
     end = at.offset + piece.text().size
     expect text[at.offset..end] == piece.text()
     lines = text[..at.offset].split('\n').list()
-    expect at.line == lines.size and at.column == lines[lines.size - 1].char_count() + 1
+    expect at.line == lines.size
+    expect at.column == lines[lines.size - 1].replace("\u{feff}", "").char_count() + 1
   }
 
-  expect text[end..].char_list().all(c => c.is_space())
+  expect shows_nothing(text[end..])
 }
 
 test "nesting has no limit" {
