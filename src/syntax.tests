@@ -43,6 +43,7 @@ test "a mark may be joined to an `=`" {
   expect outline("$($x)*= $y") == "zero_or_more(<x>) = <y>"
   expect outline("[$($x),+=]") == "square(one_or_more,(<x>) =)"
   expect outline("$($x)$+*= 1") == "zero_or_more+(<x>) = 1"
+  expect outline("$($x)+=*= $y") == "zero_or_more+=(<x>) = <y>"
 }
 
 test "`*=` and `+=` stay whole where no mark is needed" {
