@@ -46,6 +46,13 @@ test "a mark may be joined to an `=`" {
   expect outline("$($x)+=*= $y") == "zero_or_more+=(<x>) = <y>"
 }
 
+test "a space between a mark and an `=` changes nothing, whatever the separator" {
+  separator = each("", ",", "and", "1", "=", "=>", "-=", "*=", "+=", "$*", "$+", "$?", "$$")
+  mark = each(Mark.all).symbol
+  rest = each("", "$y", "[a]", ", b", "$* b")
+  expect outline("$($x){separator}{mark}= {rest}") == outline("$($x){separator}{mark} = {rest}")
+}
+
 test "`*=` and `+=` stay whole where no mark is needed" {
   expect outline("$x += 1") == "<x> += 1"
   expect outline("$($x)+=*") == "zero_or_more+=(<x>)"
