@@ -25,7 +25,7 @@ SPEC.md is a brief, so these were decided here.
 - A separator is never trailing. To allow one, add `$(,)?`.
 - A `?` repetition can't have a separator.
 - `$($x)+*` is refused as ambiguous. Write `$($x)$+*` for a separator, or `$($x)+ $*` for a star after the list.
-- A `*=` or `+=` after a repetition is its separator if a mark follows, as in `$($x)+=*`. Where it's split into a mark and an `=`, the `=` has the position of the whole token.
+- A `*=` or `+=` after a repetition is its separator if a mark follows, as in `$($x)+=*` or `$($x)+=*= $y`. Where it's split into a mark and an `=`, the `=` has the position of the whole token.
 - Filling fails if a template's `+` repetition gets no rounds, or its `?` gets more than one.
 - "Furthest" goes by reading order, and not by source position. If rules tie, the mismatch lists what each expected.
 - Tokens that come from a template have the template's positions.

@@ -142,9 +142,11 @@ fn Reader.eat_literal(edit self) -> Token? {
 
 // Consumes the separator and the mark that follow the repetition at `at`.
 fn Reader.eat_ending(edit self, at: Position) -> (Token?, Mark) fails Refusal {
-  // A `*=` or a `+=` is a separator if a mark comes after it.
+  // A `*=` or a `+=` is a separator if a mark comes after it, even one that's joined to an `=`.
   is_at_mark = leading_mark(@rest) is not none
-    or (joined_mark(@rest) is not none and leading_mark(@rest[1..]) is none)
+    or (joined_mark(@rest) is not none
+      and leading_mark(@rest[1..]) is none
+      and joined_mark(@rest[1..]) is none)
   separator = if is_at_mark { none } else { @eat_literal() }
   if @eat_joined_mark() is some(joined) { return (separator, joined) }
 
