@@ -1,4 +1,4 @@
-// Compares the matcher with a plain one that lists every way to read the input.
+// Compares the matcher with a plain one that tries every way to read the input.
 
 import random { Rng }
 import tokenpatterns {
@@ -21,12 +21,14 @@ fn weight(trees: [Tree]) -> Int {
 
 fn Level.index(self, at: Int) -> Int { @base + weight(@trees[..at]) }
 
-// Every reading of the shapes that starts at `at`, the preferred ones first.
+// The readings of the shapes that start at `at`, the preferred ones first. Of those that end at one
+// place only the first can win, and keeping the others would take gigabytes on some patterns.
 fn readings(shapes: [Shape], level: Level, at: Int, edit misses: Misses) -> List<Reading> {
   if shapes.is_empty() { return [Reading { used: at }] }
   var all = List<Reading>()
   for head in readings_of_one(shapes[0], level, at, edit misses) {
     for tail in readings(shapes[1..], level, head.used, edit misses) {
+      if all.any(earlier => earlier.used == tail.used) { continue }
       var captures = copy head.captures
       for name, captured in tail.captures { captures[name] = captured }
       all.push(Reading { used: tail.used, captures })
@@ -176,9 +178,8 @@ fn expect_agreement(pattern: Pattern, shapes: [Shape], input: [Tree]) {
   expect all.first()?.captures == captures
 }
 
-test "captures and mismatches agree with a plain matcher" (seed: u32) {
+fn expect_agreement_on_draws(seed: u32, breadth: Breadth) {
   var rng = random.new(seed)
-  breadth = each(Breadth.all)
   for _ in 0..20 {
     var holes = 0
     palette = random_palette(edit rng, breadth)
@@ -197,6 +198,14 @@ test "captures and mismatches agree with a plain matcher" (seed: u32) {
     // The plain matcher takes exponential time, so it only gets the start of a long input.
     expect_agreement(pattern, shapes, input.first_items(7))
   }
+}
+
+test "captures and mismatches agree with a plain matcher" (seed: u32) {
+  expect_agreement_on_draws(seed, each(Breadth.all))
+}
+
+test "a pattern with over a million readings agrees with the plain matcher" {
+  expect_agreement_on_draws(3774424932, :wide)
 }
 
 // Patterns that start alike, so that they often tie, or match the same input.
