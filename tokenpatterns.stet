@@ -49,7 +49,7 @@ pub fn tokenize(text: Str, source: Str = "input") -> List<Tree> fails TextError 
   lexer.tokenize(text, source)
 }
 
-// Writes trees on one line, for people to read.
+// Writes trees for people to read, on one line unless a token has a line break.
 pub fn render(input: [Tree]) -> Text {
   claim terminates
   claim never panics

@@ -179,7 +179,7 @@ proof fn same_trees(a: [Piece], b: [Piece]) {
   if a.size > 0 { same_trees(a[..a.size - 1], b[..b.size - 1]) }
 }
 
-// Writes trees on one line, for people to read.
+// Writes trees for people to read, on one line unless a token has a line break.
 pub fn render(trees: [Tree]) -> Text {
   pieces = flatten(trees)
   var text = ""
