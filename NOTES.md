@@ -4,8 +4,7 @@
 SPEC.md is a brief, so these were decided here.
 
 - **What does a hole match?** Exactly one token or one bracketed group. The package doesn't know the caller's grammar, so it can't tell where an expression ends. A longer value is written `$($value)+`.
-- **Which reading wins when a pattern fits in several ways?** Earlier repetitions choose first, and take as many rounds as they can. But a bare run, `$($x)*` or `$($x)+`, takes as few as it can, or it would swallow the separators around it.
-- **May a hole take its list's separator?** Yes, since it takes any token. But that hides mistakes: `$($key = $($value)+),*` reads `a = 1, b: 2` as one pair, and ends the last value of `a = 1, b = 2,` with a comma. Forbidding it would report both, and would refuse a value such as `Map<A, B>`.
+- **Which reading wins when a pattern fits in several ways?** Earlier repetitions choose first, and take as many rounds as they can. But a bare run, `$($x)*` or `$($x)+`, takes as few as it can, or it would swallow the tokens that are meant to end it.
 - **May a capture be used deeper than it was captured?** Yes. The template's outermost repetitions step through it, and the inner ones repeat the same item.
 - **If the first matching pattern's template can't be filled, is the next pattern tried?** No. The first match wins, and the failure is reported.
 - **Should sizes be limited?** Not here, since the spec gives no limit. But a hostile pattern of 1,200 tokens, nested 200 deep, takes 3.7 GB on 2,000 tokens of input. And `$($x $big)*` copies `$big` in each round. So rule 7 covers running out of memory only if the caller limits the size of what its users write.
@@ -20,12 +19,15 @@ SPEC.md is a brief, so these were decided here.
 5. A captured token comes out as it went in, with its source position.
 6. When nothing matches, I'm shown the furthest point that any pattern reached.
 7. No pattern or input that my users write can crash my program, or make matching take exponential time.
+8. No hole ever captures, as a bare token, the separator of a list that it's in, unless the pattern has brackets between them.
 
 ## Other rules
 - A pattern may name each hole only once. A template may use a hole many times, or never.
 - A pattern's `*` or `+` repetition is refused if it has no separator and its body can match nothing.
 - A `*` or `?` repetition that matched no tokens has no rounds, so `$($($x),*);*` reads empty input as no rows, and not as one empty row.
-- A repetition doesn't match a trailing separator, unless one of its holes takes it. To allow one, add `$(,)?`.
+- A repetition doesn't match a trailing separator, unless its body can match nothing. To allow one, add `$(,)?`.
+- A separator doesn't bind a hole that's before or after its repetition.
+- A hole that's stopped by a separator fails at that token, which counts toward the furthest point. At a closing bracket or the end of the input, it expects "any token or group".
 - A `?` repetition can't have a separator.
 - `$($x)+*` is refused as ambiguous. Write `$($x)$+*` for a separator, or `$($x)+ $*` for a star after the list.
 - A `*=` or `+=` after a repetition is its separator if a mark follows, as in `$($x)+=*` or `$($x)+=*= $y`. Where it's split into a mark and an `=`, the `=` has the position of the whole token.

@@ -49,27 +49,19 @@ fn search(pattern: Pattern, pieces: [Piece], edit furthest: Furthest) -> List<St
   // The jump that has been taken since the last fork or retry, if any.
   spec var jumped_at = -1
 
-  // A capture isn't settled until the next instruction has found a tree for it.
-  spec var has_just_captured = false
-
   while step.instruction < pattern.program.size {
-    spec settled = trail.size - Int(has_just_captured)
     spec branches_left = 2 * untried(tried, fork_visits) + retries.size
     spec fetches_left = (2 * branches_left + 1 + Int(jumped_at == -1)) * pattern.program.size
       - min(step.instruction, pattern.program.size)
 
-    // The trail is a path to this instruction, and each settled capture has a tree.
-    invariant is_trail(pattern, trail) and settled >= 0
+    // The trail is a path to this instruction, and each capture has a tree.
+    invariant is_trail(pattern, trail)
     invariant pattern.scopes.get(step.instruction) == scope_after(pattern, trail, trail.size)
-    invariant every taken in trail[..settled] { captures_a_tree(pattern, pieces, taken) }
-    invariant if settled < trail.size {
-      pattern.program.get(step.instruction) is some(:require_next(:any_tree))
-        and trail[settled].piece == step.piece
-    }
+    invariant every taken in trail { captures_a_tree(pattern, pieces, taken) }
 
     // That will still be so after going back to any retry.
     invariant every retry in retries {
-      retry.trail_size <= settled
+      retry.trail_size <= trail.size
         and pattern.scopes.get(retry.step.instruction)
           == scope_after(pattern, trail, retry.trail_size)
     }
@@ -97,7 +89,18 @@ fn search(pattern: Pattern, pieces: [Piece], edit furthest: Furthest) -> List<St
         furthest.note(step.piece, expected)
         none
       }
-      :capture(_) | :enter(_) | :leave(_, _) => {
+      :capture(hole) => if pieces.get(step.piece) is some(:token(token))
+          and pattern.separators[hole].has(token) {
+        furthest.note(step.piece, :tree_other_than(token.kind, token.text))
+        none
+      } else if piece_after(:any_tree, pieces, step.piece) is some(piece) {
+        trail.push(step)
+        Step { instruction: step.instruction + 1, piece }
+      } else {
+        furthest.note(step.piece, :any_tree)
+        none
+      }
+      :enter(_) | :leave(_, _) => {
         trail.push(step)
         Step { ..step, instruction: step.instruction + 1 }
       }
@@ -120,7 +123,6 @@ fn search(pattern: Pattern, pieces: [Piece], edit furthest: Furthest) -> List<St
       one_more_tried(tried_before, tried, visit, fork_visits)
     }
 
-    spec has_just_captured = pattern.program[step.instruction] is :capture(_)
     spec jumped_at = match pattern.program[step.instruction] {
       :jump(_) => Int(step.instruction)
       :fork(_) => -1

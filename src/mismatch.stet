@@ -69,6 +69,7 @@ fn describe(expected: Expected) -> Text {
   match expected {
     :token(_, text) => "`{text}`"
     :any_tree => "any token or group"
+    :tree_other_than(_, text) => "a token or group other than `{text}`"
     :open(bracket) => "`{bracket.opener}`"
     :close(bracket) => "`{bracket.closer}`"
     :end_of_input => "the end of the input"

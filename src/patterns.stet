@@ -1,6 +1,7 @@
 // Checks a pattern, and compiles it into instructions for the matcher.
 
 import ./refusal { Refusal, max_nesting }
+import ./separators { Separators }
 import ./syntax { Element, Mark, Repetition, element_count, height, hole_names }
 import ./trees { Bracket, Kind, Tree }
 import ./well_formed { Scope, Span, keeps_scope, loops_by_forks }
@@ -8,6 +9,8 @@ import ./well_formed { Scope, Span, keeps_scope, loops_by_forks }
 pub type Pattern {
   // How many repetitions each hole is inside. A hole's number is its place in this map.
   pub readonly depths: Map<Text, Size>,
+  // What each hole may not take, by its number.
+  internal readonly separators: List<Separators>,
   internal readonly program: List<Instruction>,
   internal readonly fork_count: Size,
   internal readonly scopes: ProofOnly<List<Scope>>,
@@ -20,17 +23,24 @@ pub type Pattern {
 // A pattern that's partly compiled.
 type Compiler {
   depths: Map<Text, Size> = Map(),
+  separators: List<Separators> = [],
   program: List<Instruction> = [],
   fork_count: Size = 0,
   scopes: ProofOnly<List<Scope>> = proof_only([Scope {}]),
 }
 
 // What a pattern needs next.
-pub type Expected = token(Kind, Text) | any_tree | open(Bracket) | close(Bracket) | end_of_input
+pub type Expected =
+  | token(Kind, Text)
+  | any_tree
+  | tree_other_than(Kind, Text)  // A hole met this token, which separates a list that it's in.
+  | open(Bracket)
+  | close(Bracket)
+  | end_of_input
 
 pub type Instruction =
   | require_next(Expected)
-  | capture(Size)  // Gives the next tree to this hole. A `require_next` comes after it.
+  | capture(Size)  // Gives the next tree to this hole, unless it's one of the hole's separators.
   | enter(Holes)
   | leave(Holes, Mark)
   | fork(Fork)
@@ -53,13 +63,14 @@ pub fn Pattern.new(trees: [Tree]) -> Pattern fails Refusal {
   claim never panics except ["deep recursion"]
 
   var compiler = Compiler {}
-  compiler.compile(syntax.parse(trees), 0)
+  compiler.compile(syntax.parse(trees), 0, Separators())
   compiler.emit(:require_next(:end_of_input))
-  Compiler { depths, program, fork_count, scopes } = take compiler
-  Pattern { depths, program, fork_count, scopes }
+  Compiler { depths, separators, program, fork_count, scopes } = take compiler
+  Pattern { depths, separators, program, fork_count, scopes }
 }
 
-fn Compiler.compile(edit self, elements: [Element], depth: Size) fails Refusal {
+// `around` has the separators of the lists that the elements are in, back to the nearest brackets.
+fn Compiler.compile(edit self, elements: [Element], depth: Size, around: Separators) fails Refusal {
   proved require @is_ready_for(hole_names(elements).size, depth)
   proved require depth + height(elements) <= max_nesting
   claim if succeeds { has_depths(elements, @depths, depth) }
@@ -86,15 +97,15 @@ fn Compiler.compile(edit self, elements: [Element], depth: Size) fails Refusal {
         }
 
         @emit(:capture(@depths.size))
-        @emit(:require_next(:any_tree))
         @depths[hole.name] = depth
+        @separators.push(around)
       }
       :brackets(inner) => {
         @emit(:require_next(:open(inner.bracket)))
-        @compile(inner.body, depth)
+        @compile(inner.body, depth, Separators())
         @emit(:require_next(:close(inner.bracket)))
       }
-      :repetition(inner) => @compile_repetition(inner, depth)
+      :repetition(inner) => @compile_repetition(inner, depth, around)
     }
 
     proof depths_stay_right(elements[..index], before, @depths, depth)
@@ -110,7 +121,8 @@ fn Compiler.compile(edit self, elements: [Element], depth: Size) fails Refusal {
 //   again: the separator, if any
 //          jump to body
 //   exit:  leave
-fn Compiler.compile_repetition(edit self, repetition: Repetition, depth: Size) fails Refusal {
+fn Compiler.compile_repetition(edit self, repetition: Repetition, depth: Size, around: Separators)
+    fails Refusal {
   proved require @is_ready_for(hole_names(repetition.body).size, depth)
   proved require depth + height(repetition.body) < max_nesting
   claim if succeeds { has_depths(repetition.body, @depths, depth + 1) }
@@ -137,7 +149,8 @@ fn Compiler.compile_repetition(edit self, repetition: Repetition, depth: Size) f
   var forks = List<Size>()
   if repetition.mark != :one_or_more { forks.push(@reserve()) }
   body = @program.size
-  @compile(repetition.body, depth + 1)
+  inside = if repetition.separator is some(token) { around.including(token) } else { around }
+  @compile(repetition.body, depth + 1, inside)
   if repetition.mark != :zero_or_one {
     forks.push(@reserve())
     if repetition.separator is some(token) { @emit(:require_next(:token(token.kind, token.text))) }
@@ -182,8 +195,8 @@ fn Compiler.reserve(edit self) -> Size {
   @program.size - 1
 }
 
-// `$($x)*` and `$($x)+` match anything at all, so they stop as soon as they can. If they were
-// greedy, the first value in `$($key = $($value)+),*` would swallow all of the later pairs.
+// `$($x)*` and `$($x)+` match almost anything, so they stop as soon as they can. If they were
+// greedy, the first value in `$($key = $($value)+ ;)*` would swallow all of the later pairs.
 fn is_bare_run(repetition: Repetition) -> Bool {
   repetition.body is [:hole(_)] and repetition.separator is none and repetition.mark != :zero_or_one
 }

@@ -48,8 +48,7 @@ pub spec fn keeps_scope(program: [Instruction], scopes: [Scope], depths: [Size],
   scope = scopes.get(at) else return false
   scopes.get(at + 1) == scope.after(instruction) and match instruction {
     :require_next(_) => true
-    :capture(hole) => program.get(at + 1) is some(:require_next(:any_tree))
-      and hole < depths.size
+    :capture(hole) => hole < depths.size
       and depths[hole] == scope.open.size
       and (scope.open.size > 0 or hole == scope.finished)
       and every span in scope.open { span.has(hole) }

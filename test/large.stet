@@ -29,6 +29,7 @@ fn main() {
   pairs = joined(250_000, ", ", n => "k{n} = {n}")
   swapped = joined(250_000, "; ", n => "{n} k{n}")
   expect_output("a million tokens", "$($k = $($v)+),*", "$($($v)+ $k);*", pairs, swapped)
+  expect_mismatch("a late slip", "$($k = $($v)+),*", "{pairs}, last: 1", 1_000_001)
   expect_mismatch("ambiguous runs", "$($($($x)+)+)+ end", "a ".repeat(1_000_000), 1_000_000)
 
   deep = "[".repeat(1_000_000) + "]".repeat(1_000_000)
@@ -37,6 +38,10 @@ fn main() {
 
   nested = "$(".repeat(200) + "$x" + ")+".repeat(200)
   expect_output("the deepest pattern", nested, nested, "a ".repeat(100), joined(100, " ", _ => "a"))
+
+  lists = "$(".repeat(199) + "$($x),+" + joined(199, "", n => ")s{n}+")
+  items = joined(500_000, ", ", n => "s{n}x")
+  expect_output("the most separators", lists, lists, items, items)
 
   holes = "$(" + joined(50_000, " ", n => "$h{n}") + ")*"
   numbers = joined(100_000, " ", n => "{n}")

@@ -11,7 +11,8 @@ import ./shapes { Breadth, Palette, Repeat, Shape, hole_names, kinds, random_pal
 data Reading { used: Int, captures: Captures = Map() }
 
 // The trees of one group, and how many tokens and brackets of the whole input come before them.
-data Level { trees: [Tree], base: Int }
+// `separators` are those of the repetitions that have been entered since the group began.
+data Level { trees: [Tree], base: Int, separators: List<Text> = [] }
 
 type Misses = List<(Int, Expected)>
 
@@ -45,6 +46,8 @@ fn readings_of_one(shape: Shape, level: Level, at: Int, edit misses: Misses) -> 
       if next is some(:token(token)) and token.text == text { return [Reading { used: at + 1 }] }
       :token(kinds[text], text)
     }
+    :hole(_) if next is some(:token(token)) and level.separators.has(token.text) =>
+      :tree_other_than(token.kind, token.text)
     :hole(name) => {
       if next is some(tree) {
         var captures = Captures()
@@ -64,7 +67,9 @@ fn readings_of_one(shape: Shape, level: Level, at: Int, edit misses: Misses) -> 
       :open(bracket)
     }
     :repeat(repeat) => {
-      all = more_rounds(repeat, [], level, at, edit misses)
+      var inside = level
+      if repeat.separator is some(text) { inside.separators.push(text) }
+      all = more_rounds(repeat, [], inside, at, edit misses)
       return all.map(reading => {
         if reading.used == at and repeat.mark != "+" { gather(repeat, [], at) } else { reading }
       })
