@@ -1,15 +1,15 @@
 # Notes
 
-## Open questions about the spec
-SPEC.md is a brief, so these were decided here.
+## Questions about the spec
+None is open. SPEC.md is a brief, and the owner has settled these.
 
 - **What does a hole match?** Exactly one token or one bracketed group. The package doesn't know the caller's grammar, so it can't tell where an expression ends. A longer value is written `$($value)+`.
 - **Which reading wins when a pattern fits in several ways?** Earlier repetitions choose first, and take as many rounds as they can. But a bare run, `$($x)*` or `$($x)+`, takes as few as it can, or it would swallow the tokens that are meant to end it.
 - **May a capture be used deeper than it was captured?** Yes. The template's outermost repetitions step through it, and the inner ones repeat the same item.
 - **If the first matching pattern's template can't be filled, is the next pattern tried?** No. The first match wins, and the failure is reported.
-- **Should sizes be limited?** Not here, since the spec gives no limit. But a hostile pattern of 1,200 tokens, nested 200 deep, takes 3.7 GB on 2,000 tokens of input. And `$($x $big)*` copies `$big` in each round. So rule 7 covers running out of memory only if the caller limits the size of what its users write.
-- **Should the input's depth be limited?** Not here, since this package's calls take any depth. But a caller's own `==` on trees runs out of stack at about a million levels. A limit in `tokenize` would stop that, and would refuse text that works today.
-- **Are tokens that look alike equal?** Only if their code points are. So the two ways to spell `é` differ, as do an emoji with and without its variation selector, and a word with and without an invisible character in it or at its end. Normalizing them would make them match, but would also merge words that some languages tell apart.
+- **Are sizes limited, or the input's depth?** No. That's the caller's job. A hostile pattern of 1,200 tokens, nested 200 deep, takes 3.7 GB on 2,000 tokens of input, and `$($x $big)*` copies `$big` in each round. This package's calls take input of any depth, but a caller's own `==` on trees runs out of stack at about a million levels.
+- **Are tokens that look alike equal?** Only if their code points are. So the two ways to spell `é` differ, as do an emoji with and without its variation selector, and a word with and without an invisible character in it or at its end.
+- **How is a mark read if it's joined to an `=`?** `$($x)*=> $y` is refused, and `$($x)+= *$y` has `+=` as its separator. A space before the `=` makes either a list and then what follows.
 
 ## Rules that must always hold
 1. A template that uses a capture at too shallow a depth is refused when I define it, and not when someone uses it.
@@ -18,7 +18,7 @@ SPEC.md is a brief, so these were decided here.
 4. Input that fits a pattern is matched, and its captures are nested as the pattern's repetitions are.
 5. A captured token comes out as it went in, with its source position.
 6. When nothing matches, I'm shown the furthest point that any pattern reached.
-7. No pattern or input that my users write can crash my program, or make matching take exponential time.
+7. No pattern or input that my users write can make matching take exponential time. Nor can it crash my program, so long as I limit its size and the input's depth. That's my job, since the package sets no limit on either.
 8. No hole ever captures, as a bare token, the separator of a list that it's in, unless the pattern has brackets between them.
 
 ## Other rules

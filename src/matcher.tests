@@ -40,6 +40,11 @@ test "a token matches by its kind as well as its text" {
   expect attempt(Pattern(tokenize("if", "pattern")), flatten(input)) is :missed(_)
 }
 
+test "tokens that look alike only match if their code points are equal" {
+  expect outcome("\u{e9}", "\u{e9}") == ""
+  expect outcome("\u{e9}", "e\u{301}") == "no match"
+}
+
 test "nested runs that can't match don't take exponential time" {
   expect outcome("$($($($x)+)+)+ end", "a ".repeat(2000)) == "no match"
   expect outcome("$(a)? ".repeat(100) + "a ".repeat(100), "a ".repeat(100)) == ""

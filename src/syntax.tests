@@ -65,6 +65,11 @@ test "a mark that's joined to half of a longer symbol is refused" {
   expect outline("$($x)* => $y") == "zero_or_more(<x>) => <y>"
 }
 
+test "a `+=` before a star is a separator, however they're spaced" {
+  expect outline("$($x)+= *$y") == outline("$($x)+=* $y")
+  expect outline("$($x)+ = *$y") == "one_or_more(<x>) = * <y>"
+}
+
 test "nesting is accepted up to the limit" {
   (opener, closer) = each(("[", "]"), ("$(", ")+"))
   expect parse(lexer.tokenize(opener.repeat(200) + closer.repeat(200), "t")) succeeds
