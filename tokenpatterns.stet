@@ -75,6 +75,10 @@ pub fn expand(choices: [Rule], input: [Tree]) -> Expansion fails Mismatch | Fill
     captures.are_drawn_from(result.captures, trees.subtrees(input))
   }
 
+  claim if succeeds {
+    captures.take_none_of(result.captures, choices[result.rule].pattern.hole_separators())
+  }
+
   // Lists that were repeated together had equal lengths. The output has just the tokens and
   // brackets that the template calls for, with their positions.
   claim if succeeds {
@@ -125,6 +129,9 @@ pub fn capture(pattern: Pattern, input: [Tree]) -> Captures fails Mismatch {
   // Which input is accepted, and which tree goes where, are only tested.
   claim if succeeds { captures.are_nested_as(result, pattern.depths) }
   claim if succeeds { captures.are_drawn_from(result, trees.subtrees(input)) }
+
+  // No hole takes the separator of a list that it's in, unless there are brackets between them.
+  claim if succeeds { captures.take_none_of(result, pattern.hole_separators()) }
 
   // A mismatch shows the token or bracket that's at its index. That it's the furthest is only
   // tested.

@@ -1,6 +1,6 @@
 // What a pattern's holes matched.
 
-import ./trees { Tree, render }
+import ./trees { Token, Tree, is_among, render }
 
 // A hole outside all repetitions has `one` tree. Each repetition around it adds a level of `many`,
 // with an item for each round.
@@ -34,6 +34,14 @@ pub spec fn Capture.is_drawn_from(self, trees: [Tree]) -> Bool {
   }
 }
 
+// None of its trees is a bare token with the kind and text of one of these.
+pub spec fn Capture.avoids(self, separators: [Token]) -> Bool {
+  match self {
+    :one(tree) => if tree is :token(token) { not is_among(token, separators) }
+    :many(items) => every item in items { item.avoids(separators) }
+  }
+}
+
 // Each hole has a capture, which is nested as deep as the hole is, and there are no others.
 pub spec fn are_nested_as(captures: Captures, depths: Map<Text, Size>) -> Bool {
   captures.keys() == depths.keys() and every name, depth in depths {
@@ -43,4 +51,10 @@ pub spec fn are_nested_as(captures: Captures, depths: Map<Text, Size>) -> Bool {
 
 pub spec fn are_drawn_from(captures: Captures, trees: [Tree]) -> Bool {
   every _, captured in captures { captured.is_drawn_from(trees) }
+}
+
+// `separators` has a list for each hole, in order, and the hole has taken none of them.
+pub spec fn take_none_of(captures: Captures, separators: [[Token]]) -> Bool {
+  captures.size == separators.size
+    and every hole in 0..captures.size { captures.values()[hole].avoids(separators[hole]) }
 }

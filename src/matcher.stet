@@ -1,10 +1,10 @@
 // Runs a pattern's instructions over flattened input, and backtracks when one doesn't fit.
 
 import bitset { BitSet }
-import ./captures { Capture, Captures, are_drawn_from, are_nested_as }
+import ./captures { Capture, Captures, are_drawn_from, are_nested_as, take_none_of }
 import ./mismatch { Furthest }
 import ./patterns { Expected, Fork, Instruction, Pattern }
-import ./trees { Piece, Tree, skips_stay_inside, trees_at }
+import ./trees { Piece, Token, Tree, is_among, skips_stay_inside, trees_at }
 import ./well_formed { Scope, keeps_scope }
 
 // An instruction's index, and the index of the piece that it's looking at.
@@ -19,6 +19,7 @@ pub fn attempt(pattern: Pattern, pieces: [Piece]) -> Attempt {
   proved require skips_stay_inside(pieces)
   claim if result is :matched(captures) { are_nested_as(captures, pattern.depths) }
   claim if result is :matched(captures) { are_drawn_from(captures, trees_at(pieces)) }
+  claim if result is :matched(captures) { take_none_of(captures, pattern.hole_separators()) }
   claim if result is :missed(reached) { reached.piece <= pieces.size }
   claim terminates
 
@@ -54,7 +55,7 @@ fn search(pattern: Pattern, pieces: [Piece], edit furthest: Furthest) -> List<St
     spec fetches_left = (2 * branches_left + 1 + Int(jumped_at == -1)) * pattern.program.size
       - min(step.instruction, pattern.program.size)
 
-    // The trail is a path to this instruction, and each capture has a tree.
+    // The trail is a path to this instruction, and each capture has a tree that it may take.
     invariant is_trail(pattern, trail)
     invariant pattern.scopes.get(step.instruction) == scope_after(pattern, trail, trail.size)
     invariant every taken in trail { captures_a_tree(pattern, pieces, taken) }
@@ -171,6 +172,7 @@ fn collect(pattern: Pattern, pieces: [Piece], trail: [Step]) -> Captures {
   proved require is_whole_trail(pattern, pieces, trail)
   claim are_nested_as(result, pattern.depths)
   claim are_drawn_from(result, trees_at(pieces))
+  claim take_none_of(result, pattern.hole_separators())
   claim never panics
 
   // Each hole has a stack of unfinished lists: one for each repetition that it's in at the moment,
@@ -186,6 +188,8 @@ fn collect(pattern: Pattern, pieces: [Piece], trail: [Step]) -> Captures {
     invariant every hole, stack in stacks {
       is_stack_of(stack, pattern.depths.values()[hole], trees_at(pieces))
     }
+
+    invariant every hole, stack in stacks { stack_avoids(stack, pattern.separators[hole].tokens) }
 
     prove keeps_scope(pattern.program, pattern.scopes, pattern.depths.values(), step.instruction)
     match pattern.program[step.instruction] {
@@ -214,6 +218,7 @@ fn collect(pattern: Pattern, pieces: [Piece], trail: [Step]) -> Captures {
     invariant captures.keys() == pattern.depths.keys()[..hole]
     invariant every earlier in 0..hole {
       captures.values()[earlier].has_depth(pattern.depths.values()[earlier])
+        and captures.values()[earlier].avoids(pattern.separators[earlier].tokens)
     }
 
     invariant are_drawn_from(captures, trees_at(pieces))
@@ -252,10 +257,16 @@ spec fn is_trail(pattern: Pattern, trail: [Step]) -> Bool {
   }
 }
 
-// If the step captures, there's a tree at its piece.
+// If the step captures, there's a tree at its piece, which isn't one of the hole's separators.
 spec fn captures_a_tree(pattern: Pattern, pieces: [Piece], step: Step) -> Bool {
-  pattern.program.get(step.instruction) is not some(:capture(_))
-    or pieces.get(step.piece) is some(:token(_) | :open(_, _))
+  if pattern.program.get(step.instruction) is some(:capture(hole)) {
+    match pieces.get(step.piece) {
+      some(:token(token)) =>
+        pattern.separators.get(hole) is some(separators) and not is_among(token, separators.tokens)
+      some(:open(_, _)) => true
+      some(:close(_)) | none => false
+    }
+  }
 }
 
 spec fn is_whole_trail(pattern: Pattern, pieces: [Piece], trail: [Step]) -> Bool {
@@ -273,6 +284,12 @@ spec fn is_stack_in(stack: [List<Capture>], hole: Int, scope: Scope) -> Bool {
 spec fn is_stack_of(stack: [List<Capture>], depth: Int, trees: [Tree]) -> Bool {
   every level, items in stack {
     every item in items { item.has_depth(depth - level) and item.is_drawn_from(trees) }
+  }
+}
+
+spec fn stack_avoids(stack: [List<Capture>], separators: [Token]) -> Bool {
+  every items in stack {
+    every item in items { item.avoids(separators) }
   }
 }
 

@@ -2,8 +2,8 @@
 
 import ./refusal { Refusal, max_nesting }
 import ./separators { Separators }
-import ./syntax { Element, Mark, Repetition, element_count, height, hole_names }
-import ./trees { Bracket, Kind, Tree }
+import ./syntax { Element, Mark, Repetition, element_count, height, hole_names, hole_separators }
+import ./trees { Bracket, Kind, Token, Tree }
 import ./well_formed { Scope, Span, keeps_scope, loops_by_forks }
 
 pub type Pattern {
@@ -15,6 +15,7 @@ pub type Pattern {
   internal readonly fork_count: Size,
   internal readonly scopes: ProofOnly<List<Scope>>,
 }
+  claim @separators.size == @depths.size
   claim @scopes.size == @program.size + 1
   claim @scopes.first() == Scope {} and @scopes.last() == Scope { finished: @depths.size }
   claim every at in 0..@program.size { keeps_scope(@program, @scopes, @depths.values(), at) }
@@ -56,6 +57,10 @@ pub fn Pattern.new(trees: [Tree]) -> Pattern fails Refusal {
   claim if succeeds { has_depths(syntax.parse(trees), result.depths, 0) }
   claim if succeeds { result.depths.keys() == hole_names(syntax.parse(trees)) }
   claim if succeeds {
+    result.hole_separators() == hole_separators(syntax.parse(trees), [])
+  }
+
+  claim if succeeds {
     result.fork_count <= result.program.size <= 6 * element_count(syntax.parse(trees)) + 1
   }
 
@@ -78,6 +83,10 @@ fn Compiler.compile(edit self, elements: [Element], depth: Size, around: Separat
     @depths.keys() == (old @depths).keys() + hole_names(elements)
   }
 
+  claim if succeeds {
+    tokens_of(@separators) == tokens_of(old @separators) + hole_separators(elements, around.tokens)
+  }
+
   claim if succeeds { @extends(old self, depth) }
   claim if succeeds {
     @program.size <= old @program.size + 6 * element_count(elements)
@@ -85,6 +94,8 @@ fn Compiler.compile(edit self, elements: [Element], depth: Size, around: Separat
 
   for index, element in elements {
     invariant @depths.keys() == (old @depths).keys() + hole_names(elements[..index])
+    invariant tokens_of(@separators)
+      == tokens_of(old @separators) + hole_separators(elements[..index], around.tokens)
     invariant @extends(old self, depth)
 
     spec before = @depths
@@ -128,6 +139,12 @@ fn Compiler.compile_repetition(edit self, repetition: Repetition, depth: Size, a
   claim if succeeds { has_depths(repetition.body, @depths, depth + 1) }
   claim if succeeds {
     @depths.keys() == (old @depths).keys() + hole_names(repetition.body)
+  }
+
+  claim if succeeds {
+    tokens_of(@separators)
+      == tokens_of(old @separators)
+        + hole_separators(repetition.body, repetition.separators_inside(around.tokens))
   }
 
   claim if succeeds { @extends(old self, depth) }
@@ -223,6 +240,11 @@ pub spec fn has_depths(elements: [Element], depths: Map<Text, Size>, level: Int)
     }
   }
 }
+
+// What each hole may not take, in the order that the holes are written.
+pub spec fn Pattern.hole_separators(self) -> [[Token]] { tokens_of(@separators) }
+
+spec fn tokens_of(separators: [Separators]) -> [[Token]] { separators.map(one => one.tokens[..]) }
 
 // The scope of the next instruction.
 spec fn Compiler.scope(self) -> Scope { @scopes.last() else Scope {} }

@@ -22,6 +22,10 @@ pub fn Rule.new(pattern: [Tree], template: [Tree]) -> Rule fails Refusal {
     patterns.has_depths(syntax.parse(pattern), result.pattern.depths, 0)
   }
 
+  claim if succeeds {
+    result.pattern.hole_separators() == syntax.hole_separators(syntax.parse(pattern), [])
+  }
+
   claim if succeeds { result.template == syntax.parse(template) }
 
   // A template that names a hole which its pattern doesn't have is refused.

@@ -34,6 +34,25 @@ pub spec fn hole_names(elements: [Element]) -> [Text] {
   }
 }
 
+// For each hole in that order, the separators of the repetitions around it, back to the nearest
+// brackets. `around` has those that the elements themselves are inside.
+pub spec fn hole_separators(elements: [Element], around: [Token]) -> [[Token]] {
+  claim result.size == hole_names(elements).size
+
+  last = elements.last() else return []
+  before = hole_separators(elements[..elements.size - 1], around)
+  match last {
+    :literal(_) => before
+    :hole(_) => before + [around]
+    :brackets(inner) => before + hole_separators(inner.body, [])
+    :repetition(inner) => before + hole_separators(inner.body, inner.separators_inside(around))
+  }
+}
+
+pub spec fn Repetition.separators_inside(self, around: [Token]) -> [Token] {
+  if @separator is some(token) { around + [token] } else { around }
+}
+
 // How many elements there are, with those inside brackets and repetitions.
 pub spec fn element_count(elements: [Element]) -> Int {
   elements.sum(element => match element {

@@ -12,6 +12,11 @@ pub type Kind = word | number | string | symbol
 
 pub data Token { kind: Kind, text: Text, at: Position }
 
+// One of `others` has the token's kind and text.
+pub spec fn is_among(token: Token, others: [Token]) -> Bool {
+  any other in others { other.kind == token.kind and other.text == token.text }
+}
+
 pub table Bracket | opener: Str | closer: Str {
   round           | "("         | ")"
   square          | "["         | "]"
