@@ -7,7 +7,7 @@ None is open. SPEC.md is a brief, and the owner has settled these.
 - **Which reading wins when a pattern fits in several ways?** Earlier repetitions choose first, and take as many rounds as they can. But a bare run, `$($x)*` or `$($x)+`, takes as few as it can, or it would swallow the tokens that are meant to end it.
 - **May a capture be used deeper than it was captured?** Yes. The template's outermost repetitions step through it, and the inner ones repeat the same item.
 - **If the first matching pattern's template can't be filled, is the next pattern tried?** No. The first match wins, and the failure is reported.
-- **Are sizes limited, or the input's depth?** No. That's the caller's job. A hostile pattern of 1,200 tokens, nested 200 deep, takes 3.7 GB on 2,000 tokens of input, and `$($x $big)*` copies `$big` in each round. This package's calls take input of any depth, but a caller's own `==` on trees runs out of stack at about a million levels.
+- **Are sizes limited, or the input's depth?** Only what `expand_program`'s templates write. The rest is the caller's job. A hostile pattern of 1,200 tokens, nested 200 deep, takes 3.7 GB on 2,000 tokens of input, and `$($x $big)*` copies `$big` in each round. This package's calls take input of any depth, but a caller's own `==` on trees runs out of stack at about a million levels.
 - **Are tokens that look alike equal?** Only if their code points are. So the two ways to spell `é` differ, as do an emoji with and without its variation selector, and a word with and without an invisible character in it or at its end.
 - **How is a mark read if it's joined to an `=`?** `$($x)*=> $y` is refused, and `$($x)+= *$y` has `+=` as its separator. A space before the `=` makes either a list and then what follows.
 
@@ -20,6 +20,9 @@ None is open. SPEC.md is a brief, and the owner has settled these.
 6. When nothing matches, I'm shown the furthest point that any pattern reached.
 7. No pattern or input that my users write can make matching take exponential time. Nor can it crash my program, so long as I limit its size and the input's depth. That's my job, since the package sets no limit on either.
 8. No hole ever captures, as a bare token, the separator of a list that it's in, unless the pattern has brackets between them.
+9. Whatever rules my users write, `expand_program` ends, with an error or with a program that has no keyword left in it. I never get a half-expanded program.
+10. An `expand_program` that succeeds wrote no more than its limit.
+11. Tokens and brackets outside every use come out unchanged, in order, with their positions.
 
 ## Other rules
 - A pattern may name each hole only once. A template may use a hole many times, or never.
@@ -36,3 +39,7 @@ None is open. SPEC.md is a brief, and the owner has settled these.
 - Tokens that come from a template have the template's positions.
 - `tokenize` knows double-quoted strings with backslash escapes, and no comments. A symbol is one character as a person sees it, such as a whole emoji or flag, or one of `... .. :: := == != <= >= => -> && || += -= *= /=`.
 - `tokenize` skips an invisible character, such as a byte-order mark or a zero-width space, where it would start a token. Columns count code points, apart from byte-order marks.
+- For `expand_program`, a pattern that begins with a repetition has no keyword, even if it's `$(a)+`. Any kind of token can be a keyword, including an escaped one such as `$$`.
+- The first failure is the first in reading order, with each replacement read in its use's place. So a failure inside one use comes before a mismatch at a later keyword.
+- A template that can't be filled is reported as that, even if it would also pass the limit.
+- The separators that a template writes count toward the limit, and a pair of brackets counts as two.
