@@ -13,6 +13,12 @@ type Step { instruction: Size, piece: Size }
 // A fork's other branch, and how long the trail was at the fork.
 type Retry { step: Step, trail_size: Size }
 
+// How much of the input a pattern has to match.
+type Extent = whole | prefix
+
+// The `enter`, `leave` and `capture` steps of a way to match, and the index of the piece after it.
+type Reading { trail: List<Step>, end: Size }
+
 pub type Attempt = matched(Captures) | missed(Furthest)
 
 pub fn attempt(pattern: Pattern, pieces: [Piece]) -> Attempt {
@@ -24,16 +30,34 @@ pub fn attempt(pattern: Pattern, pieces: [Piece]) -> Attempt {
   claim terminates
 
   var furthest = Furthest {}
-  trail = search(pattern, pieces, edit furthest) else return :missed(furthest)
-  :matched(collect(pattern, pieces, trail))
+  reading = search(pattern, pieces, 0, :whole, edit furthest) else return :missed(furthest)
+  :matched(collect(pattern, pieces, reading.trail))
 }
 
-// Returns the `enter`, `leave` and `capture` steps of the preferred way to match.
-fn search(pattern: Pattern, pieces: [Piece], edit furthest: Furthest) -> List<Step>? {
+// `end` is the index of the piece after those that were matched.
+pub data Prefix { captures: Captures, end: Size }
+
+pub type PrefixAttempt = matched(Prefix) | missed(Furthest)
+
+// Matches the pieces from `start`, for as far as the pattern's preferred reading goes.
+pub fn attempt_from(pattern: Pattern, pieces: [Piece], start: Size) -> PrefixAttempt {
+  var furthest = Furthest { piece: start }
+  reading = search(pattern, pieces, start, :prefix, edit furthest) else return :missed(furthest)
+  :matched(Prefix { captures: collect(pattern, pieces, reading.trail), end: reading.end })
+}
+
+// Returns the preferred way to match.
+fn search(
+  pattern: Pattern,
+  pieces: [Piece],
+  start: Size,
+  extent: Extent,
+  edit furthest: Furthest,
+) -> Reading? {
   spec fork_visits = (pieces.size + 1) * pattern.fork_count
 
   proved require skips_stay_inside(pieces)
-  claim if result is some(trail) { is_whole_trail(pattern, pieces, trail) }
+  claim if result is some(reading) { is_whole_trail(pattern, pieces, reading.trail) }
   claim furthest.piece <= max(old furthest.piece, pieces.size)
   claim terminates
 
@@ -41,7 +65,7 @@ fn search(pattern: Pattern, pieces: [Piece], edit furthest: Furthest) -> List<St
   // start, and from each branch of each fork at each piece.
   claim fetch.calls.size <= (2 * fork_visits + 1) * 2 * pattern.program.size
 
-  var step = Step { instruction: 0, piece: 0 }, trail = List<Step>(), retries = List<Retry>()
+  var step = Step { instruction: 0, piece: start }, trail = List<Step>(), retries = List<Retry>()
 
   // What can follow a fork depends only on the piece, so if it's reached there again, it has
   // already failed. Skipping it is what keeps the search from taking exponential time.
@@ -84,6 +108,10 @@ fn search(pattern: Pattern, pieces: [Piece], edit furthest: Furthest) -> List<St
     prove keeps_scope(pattern.program, pattern.scopes, pattern.depths.values(), step.instruction)
     spec tried_before = tried
     next: Step? = match fetch(pattern, step) {
+      :require_next(:end_of_input) if extent == :prefix => Step {
+        ..step,
+        instruction: step.instruction + 1,
+      }
       :require_next(expected) => if piece_after(expected, pieces, step.piece) is some(piece) {
         Step { instruction: step.instruction + 1, piece }
       } else {
@@ -105,7 +133,7 @@ fn search(pattern: Pattern, pieces: [Piece], edit furthest: Furthest) -> List<St
         trail.push(step)
         Step { ..step, instruction: step.instruction + 1 }
       }
-      :fork(fork) => if tried.add(visit_number(pattern, fork, step.piece)) {
+      :fork(fork) => if tried.add(visit_number(pattern, fork, step.piece - start)) {
         retries.push(Retry {
           step: Step { ..step, instruction: fork.fallback },
           trail_size: trail.size,
@@ -119,7 +147,7 @@ fn search(pattern: Pattern, pieces: [Piece], edit furthest: Furthest) -> List<St
     }
 
     proof if pattern.program[step.instruction] is :fork(fork) {
-      visit = step.piece * pattern.fork_count + fork.number
+      visit = (step.piece - start) * pattern.fork_count + fork.number
       prove visit < fork_visits
       one_more_tried(tried_before, tried, visit, fork_visits)
     }
@@ -137,7 +165,7 @@ fn search(pattern: Pattern, pieces: [Piece], edit furthest: Furthest) -> List<St
     }
   }
 
-  trail
+  Reading { trail, end: step.piece }
 }
 
 // A number for each fork at each piece. It's too large for a Size only if a set that held it would
