@@ -87,7 +87,7 @@ fn fill_rounds(repetition: Repetition, captures: Captures, rounds: [Int], edit o
 
 // The part of a hole's capture that belongs to these rounds. Once it's down to one tree, deeper
 // repetitions all get that tree.
-fn current(hole: Hole, captures: Captures, rounds: [Int]) -> read Capture {
+pub fn current(hole: Hole, captures: Captures, rounds: [Int]) -> read Capture {
   from captures
   proved require part_of(captures, hole.name, rounds) is not none
   claim part_of(captures, hole.name, rounds) is some(wanted) and wanted == result
@@ -104,7 +104,8 @@ fn current(hole: Hole, captures: Captures, rounds: [Int]) -> read Capture {
   part
 }
 
-fn round_count(repetition: Repetition, captures: Captures, rounds: [Int]) -> Size fails FillError {
+pub fn round_count(repetition: Repetition, captures: Captures, rounds: [Int]) -> Size
+    fails FillError {
   spec count = longest(repetition.body, captures, rounds)
 
   proved require all_are_present(repetition.body, captures, rounds)

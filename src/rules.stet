@@ -1,5 +1,6 @@
 // Rules, which pair a pattern with a template that agrees with it, and their expansion.
 
+import ./budget { Budget }
 import ./captures { Captures }
 import ./filling { FillError }
 import ./matcher { attempt }
@@ -71,6 +72,18 @@ pub spec fn Rule.can_fill(self, captures: Captures) -> Bool {
 // The tokens and brackets that the template calls for, with every item of every list.
 pub spec fn Rule.lexemes_due(self, captures: Captures) -> [Lexeme] {
   filling.lexemes_due(@template, captures, [])
+}
+
+// Fills the template and takes its size off the budget. If that overdraws it, this builds nothing
+// and returns none.
+internal fn Rule.fill_within(self, captures: Captures, edit budget: Budget) -> List<Tree>?
+    fails FillError {
+  budget.pay_for(@template, captures, [])
+  if budget.is_overdrawn() { return none }
+
+  var output = List<Tree>()
+  filling.fill(@template, captures, [], edit output)
+  output
 }
 
 // `rule` is the index of the rule that matched.
