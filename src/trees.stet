@@ -36,7 +36,7 @@ pub fn Tree.at(self) -> Position {
 }
 
 // A token or a bracket, with its position.
-pub spec type Lexeme = token(Token) | open(Bracket, Position) | close(Bracket, Position)
+pub type Lexeme = token(Token) | open(Bracket, Position) | close(Bracket, Position)
 
 pub spec fn Lexeme.text(self) -> Str {
   match self {
@@ -90,7 +90,7 @@ pub fn Piece.at(self) -> Position {
   }
 }
 
-pub spec fn Piece.lexeme(self) -> Lexeme {
+pub fn Piece.lexeme(self) -> Lexeme {
   match self {
     :token(token) => :token(token)
     :open(group, _) => :open(group.bracket, group.opened_at)
@@ -182,6 +182,28 @@ proof fn same_trees(a: [Piece], b: [Piece]) {
   claim trees_at(a) == trees_at(b)
 
   if a.size > 0 { same_trees(a[..a.size - 1], b[..b.size - 1]) }
+}
+
+// A group that `nest` is inside, with the trees before it.
+type Opened { at: Position, before: List<Tree> }
+
+// Builds trees from their tokens and brackets, which have to be balanced. Like `flatten`, it
+// doesn't recurse.
+pub fn nest(take lexemes: List<Lexeme>) -> List<Tree> {
+  var trees = List<Tree>(), opened = List<Opened>()
+  for lexeme in take lexemes {
+    match take lexeme {
+      :token(token) => trees.push(:token(token))
+      :open(_, at) => opened.push(Opened { at, before: replace(edit trees, []) })
+      :close(bracket, closed_at) => {
+        Opened { at, before } = opened.pop() else panic("a bracket is opened before it's closed")
+        items = replace(edit trees, before)
+        trees.push(:group(Group { bracket, items, opened_at: at, closed_at }))
+      }
+    }
+  }
+
+  trees
 }
 
 // Writes trees for people to read, on one line unless a token has a line break.

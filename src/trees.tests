@@ -24,3 +24,7 @@ test "an opening bracket knows where its group ends" {
   expect pieces.map(piece => piece.text()).join(" ") == "( [ ] a ) b"
   expect pieces[0] is :open(_, 5) and pieces[1] is :open(_, 3)
 }
+
+test "nesting undoes flattening" (trees: List<Tree>) {
+  expect nest(flatten(trees).map(piece => piece.lexeme())) == trees
+}
