@@ -55,6 +55,11 @@ pub fn Furthest.report(self, pieces: [Piece]) -> Mismatch {
   }
 }
 
+// The same for matching that began at `start`, which the index counts from.
+pub fn Furthest.report_from(self, start: Size, pieces: [Piece]) -> Mismatch {
+  Mismatch { ..@report(pieces), index: @piece - start }
+}
+
 Mismatch is Shown {
   fn text(self) -> Text {
     if @expected.is_empty() { return "there are no patterns to match" }

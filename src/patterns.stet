@@ -74,6 +74,11 @@ pub fn Pattern.new(trees: [Tree]) -> Pattern fails Refusal {
   Pattern { depths, separators, program, fork_count, scopes }
 }
 
+// The kind and text of the token that the pattern begins with, if it spells one out.
+internal fn Pattern.keyword(self) -> (Kind, Text)? {
+  if @program.first() is some(:require_next(:token(kind, text))) { (kind, text) } else { none }
+}
+
 // `around` has the separators of the lists that the elements are in, back to the nearest brackets.
 fn Compiler.compile(edit self, elements: [Element], depth: Size, around: Separators) fails Refusal {
   proved require @is_ready_for(hole_names(elements).size, depth)
