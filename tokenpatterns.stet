@@ -3,14 +3,18 @@
 
 pub module
 
+import ./src/budget
 import ./src/captures
 import ./src/filling
+import ./src/keywords
 import ./src/lexer
 import ./src/matcher
 import ./src/mismatch
 import ./src/patterns
+import ./src/programs
 import ./src/refusal
 import ./src/rules
+import ./src/scanning
 import ./src/trees
 
 pub type Position = trees.Position
@@ -39,6 +43,13 @@ pub type Expansion = rules.Expansion
 pub type FillError = filling.FillError
 pub type FillProblem = filling.FillProblem
 pub type Length = filling.Length
+
+pub type Limit = budget.Limit
+pub type NoKeyword = keywords.NoKeyword
+pub type Use = scanning.Use
+pub type UseError = programs.UseError
+pub type UseProblem = programs.UseProblem
+pub type OverLimit = programs.OverLimit
 
 // Splits text into words, numbers, "strings" and symbols, nested by (), [] and {}. `source` names
 // the text in each position. Lines and columns count from 1, and offsets count bytes from 0.
@@ -144,4 +155,12 @@ pub fn capture(pattern: Pattern, input: [Tree]) -> Captures fails Mismatch {
     :matched(captured) => captured
     :missed(furthest) => fail furthest.report(pieces)
   }
+}
+
+// Replaces each use of a rule in the program, and in what replaces it, until no keyword is left. A
+// rule's keyword is the token that its pattern begins with. `limit` is on the tokens and brackets
+// that templates write in the whole call.
+pub fn expand_program(choices: [Rule], program: [Tree], limit: Limit = 1_000_000) -> List<Tree>
+    fails NoKeyword | UseError {
+  programs.expand(choices, program, limit)
 }

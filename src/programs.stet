@@ -1,0 +1,75 @@
+// Expands shorthand throughout a program.
+
+import ./budget { Budget, Limit }
+import ./filling { FillError }
+import ./keywords { NoKeyword, keywords_of }
+import ./mismatch { Mismatch }
+import ./rules { Rule }
+import ./scanning { Segment, Use, scan }
+import ./trees { Lexeme, Position, Tree, nest }
+
+// `at` is the keyword of the use whose template passed the limit.
+pub data OverLimit { at: Position, limit: Limit }
+
+OverLimit is Shown {
+  fn text(self) -> Text {
+    "{@at}: expansion writes more than {@limit} tokens and brackets"
+  }
+}
+
+pub type UseProblem = mismatch(Mismatch) | cannot_fill(FillError) | over_limit(OverLimit)
+
+// `chain` has the uses that the problem arose in, the outermost first.
+pub data UseError { problem: UseProblem, chain: List<Use> }
+
+UseError is Shown {
+  fn text(self) -> Text {
+    message = match @problem {
+      :mismatch(mismatch) => "{mismatch}"
+      :cannot_fill(error) => "{error}"
+      :over_limit(over) => "{over}"
+    }
+
+    match @chain {
+      [] => message
+      [only] => "{message} (in the use at {only.at})"
+      [outer, .., inner] => "{message} (in the use at {inner.at}, inside the one at {outer.at})"
+    }
+  }
+}
+
+// A segment that's still to be read, and how many uses it's inside.
+type Pending { segment: Segment, depth: Size }
+
+// This doesn't recurse, since uses may be nested to any depth.
+pub fn expand(rules: [Rule], program: [Tree], limit: Limit) -> List<Tree>
+    fails NoKeyword | UseError {
+  keywords = keywords_of(rules)
+  var output = List<Lexeme>(), stack = List<Pending>(), chain = List<Use>()
+  var budget = Budget { left: limit }
+  read_next(edit stack, scan(rules, keywords, program), 0)
+  while stack.pop() is some(next) {
+    chain.truncate(next.depth)
+    match take next.segment {
+      :plain(lexeme) => output.push(lexeme)
+      :mismatch(mismatch) => fail UseError { problem: :mismatch(mismatch), chain }
+      :use(use, captures) => {
+        chain.push(use)
+        filled = rules[use.rule].fill_within(captures, edit budget) catch error {
+          fail UseError { problem: :cannot_fill(error), chain }
+        }
+
+        replacement = filled
+          else fail UseError { problem: :over_limit(OverLimit { at: use.at, limit }), chain }
+        read_next(edit stack, scan(rules, keywords, replacement), chain.size)
+      }
+    }
+  }
+
+  nest(output)
+}
+
+// Puts the segments on the stack, with the first one on top.
+fn read_next(edit stack: List<Pending>, take segments: List<Segment>, depth: Size) {
+  while segments.pop() is some(segment) { stack.push(Pending { segment, depth }) }
+}
