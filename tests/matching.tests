@@ -8,15 +8,15 @@ import tokenpatterns {
 import ./shapes { Breadth, Palette, Repeat, Shape, hole_names, kinds, random_palette, spell }
 
 // A way to read the first `used` trees.
-data Reading { used: Int, captures: Captures = Map() }
+pub data Reading { used: Int, captures: Captures = Map() }
 
 // The trees of one group, and how many tokens and brackets of the whole input come before them.
 // `separators` are those of the repetitions that have been entered since the group began.
-data Level { trees: [Tree], base: Int, separators: List<Text> = [] }
+pub data Level { trees: [Tree], base: Int, separators: List<Text> = [] }
 
-type Misses = List<(Int, Expected)>
+pub type Misses = List<(Int, Expected)>
 
-fn weight(trees: [Tree]) -> Int {
+pub fn weight(trees: [Tree]) -> Int {
   trees.sum(tree => if tree is :group(group) { 2 + weight(group.items) } else { 1 })
 }
 
@@ -24,7 +24,7 @@ fn Level.index(self, at: Int) -> Int { @base + weight(@trees[..at]) }
 
 // The readings of the shapes that start at `at`, the preferred ones first. Of those that end at one
 // place only the first can win, and keeping the others would take gigabytes on some patterns.
-fn readings(shapes: [Shape], level: Level, at: Int, edit misses: Misses) -> List<Reading> {
+pub fn readings(shapes: [Shape], level: Level, at: Int, edit misses: Misses) -> List<Reading> {
   if shapes.is_empty() { return [Reading { used: at }] }
   var all = List<Reading>()
   for head in readings_of_one(shapes[0], level, at, edit misses) {
@@ -132,7 +132,7 @@ fn fewest_trees(shapes: [Shape]) -> Int {
   })
 }
 
-fn is_endless(shapes: [Shape]) -> Bool {
+pub fn is_endless(shapes: [Shape]) -> Bool {
   shapes.any(shape => match shape {
     :token(_) | :hole(_) => false
     :group(_, body) => is_endless(body)
@@ -158,7 +158,7 @@ fn written(trees: [Tree]) -> List<(Text, Position)> {
   all
 }
 
-fn expect_furthest(mismatch: Mismatch, misses: Misses, input: [Tree]) {
+pub fn expect_furthest(mismatch: Mismatch, misses: Misses, input: [Tree]) {
   expect misses.map(miss => miss.0).max() == mismatch.index
   wanted = Set.of(misses.filter(miss => miss.0 == mismatch.index).map(miss => miss.1))
   expect Set.of(mismatch.expected) == wanted
