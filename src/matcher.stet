@@ -19,6 +19,13 @@ type Extent = whole | prefix
 // The `enter`, `leave` and `capture` steps of a way to match, and the index of the piece after it.
 type Reading { trail: List<Step>, end: Size }
 
+// The forks that one pattern has reached in one list of pieces, from the piece `first` to `last`.
+// What can follow a fork depends only on the piece, so if it's reached there again, it has already
+// failed. Skipping it is what keeps the search from taking exponential time.
+pub type Visits { first: Size = 0, last: Size = 0, tried: BitSet = BitSet.new() }
+
+pub fn Visits.new() -> Visits { Visits {} }
+
 pub type Attempt = matched(Captures) | missed(Furthest)
 
 pub fn attempt(pattern: Pattern, pieces: [Piece]) -> Attempt {
@@ -29,8 +36,9 @@ pub fn attempt(pattern: Pattern, pieces: [Piece]) -> Attempt {
   claim if result is :missed(reached) { reached.piece <= pieces.size }
   claim terminates
 
-  var furthest = Furthest {}
-  reading = search(pattern, pieces, 0, :whole, edit furthest) else return :missed(furthest)
+  var furthest = Furthest {}, visits = Visits()
+  reading =
+    search(pattern, pieces, 0, :whole, edit visits, edit furthest) else return :missed(furthest)
   :matched(collect(pattern, pieces, reading.trail))
 }
 
@@ -40,9 +48,22 @@ pub data Prefix { captures: Captures, end: Size }
 pub type PrefixAttempt = matched(Prefix) | missed(Furthest)
 
 // Matches the pieces from `start`, for as far as the pattern's preferred reading goes.
-pub fn attempt_from(pattern: Pattern, pieces: [Piece], start: Size) -> PrefixAttempt {
+//
+// If the pattern has a keyword, and no attempt starts inside an earlier match, attempts may share
+// `visits`. None then repeats another's failures, but a miss may not be the furthest.
+pub fn attempt_from(
+  pattern: Pattern,
+  pieces: [Piece],
+  start: Size,
+  edit visits: Visits,
+) -> PrefixAttempt {
+  // The set's memory grows with the distance from `first`, so it starts afresh whenever it can.
+  if not (visits.first <= start < visits.last) { visits = Visits { first: start } }
+
   var furthest = Furthest { piece: start }
-  reading = search(pattern, pieces, start, :prefix, edit furthest) else return :missed(furthest)
+  found = search(pattern, pieces, start, :prefix, edit visits, edit furthest)
+  visits.last = max(visits.last, furthest.piece)
+  reading = found else return :missed(furthest)
   :matched(Prefix { captures: collect(pattern, pieces, reading.trail), end: reading.end })
 }
 
@@ -52,6 +73,7 @@ fn search(
   pieces: [Piece],
   start: Size,
   extent: Extent,
+  edit visits: Visits,
   edit furthest: Furthest,
 ) -> Reading? {
   spec fork_visits = (pieces.size + 1) * pattern.fork_count
@@ -67,15 +89,11 @@ fn search(
 
   var step = Step { instruction: 0, piece: start }, trail = List<Step>(), retries = List<Retry>()
 
-  // What can follow a fork depends only on the piece, so if it's reached there again, it has
-  // already failed. Skipping it is what keeps the search from taking exponential time.
-  var tried = BitSet.new()
-
   // The jump that has been taken since the last fork or retry, if any.
   spec var jumped_at = -1
 
   while step.instruction < pattern.program.size {
-    spec branches_left = 2 * untried(tried, fork_visits) + retries.size
+    spec branches_left = 2 * untried(visits.tried, fork_visits) + retries.size
     spec fetches_left = (2 * branches_left + 1 + Int(jumped_at == -1)) * pattern.program.size
       - min(step.instruction, pattern.program.size)
 
@@ -106,7 +124,7 @@ fn search(
     decreases fetches_left
 
     prove keeps_scope(pattern.program, pattern.scopes, pattern.depths.values(), step.instruction)
-    spec tried_before = tried
+    spec tried_before = visits.tried
     next: Step? = match fetch(pattern, step) {
       :require_next(:end_of_input) if extent == :prefix => Step {
         ..step,
@@ -133,7 +151,7 @@ fn search(
         trail.push(step)
         Step { ..step, instruction: step.instruction + 1 }
       }
-      :fork(fork) => if tried.add(visit_number(pattern, fork, step.piece - start)) {
+      :fork(fork) => if visits.tried.add(visit_number(pattern, fork, step.piece - visits.first)) {
         retries.push(Retry {
           step: Step { ..step, instruction: fork.fallback },
           trail_size: trail.size,
@@ -147,9 +165,9 @@ fn search(
     }
 
     proof if pattern.program[step.instruction] is :fork(fork) {
-      visit = (step.piece - start) * pattern.fork_count + fork.number
+      visit = (step.piece - visits.first) * pattern.fork_count + fork.number
       prove visit < fork_visits
-      one_more_tried(tried_before, tried, visit, fork_visits)
+      one_more_tried(tried_before, visits.tried, visit, fork_visits)
     }
 
     spec jumped_at = match pattern.program[step.instruction] {

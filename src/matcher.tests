@@ -56,7 +56,8 @@ fn taken(pattern_text: Str, input_text: Str, start: Size) -> Text {
   input = tokenize(input_text, "input") catch e { return "{e}" }
   pieces = flatten(input)
   if start > pieces.size { return "no such piece" }
-  match attempt_from(pattern, pieces, start) {
+  var visits = Visits()
+  match attempt_from(pattern, pieces, start, edit visits) {
     :matched(prefix) => pieces[start..prefix.end].map(piece => piece.text()).join(" ")
     :missed(furthest) => "missed at {furthest.piece}"
   }

@@ -3,7 +3,7 @@
 
 import ./captures { Captures }
 import ./keywords { Keywords }
-import ./matcher { Prefix, attempt_from }
+import ./matcher { Prefix, Visits, attempt_from }
 import ./mismatch { Furthest, Mismatch }
 import ./rules { Rule }
 import ./trees { Lexeme, Piece, Position, Tree, flatten }
@@ -16,12 +16,17 @@ pub type Segment =
   | use(Use, Captures)
   | mismatch(Mismatch)  // No rule fits at a keyword, and nothing after it was read.
 
+type VisitsByRule = Map<Size, Visits>
+
 pub fn scan(rules: [Rule], keywords: Keywords, trees: [Tree]) -> List<Segment> {
   pieces = flatten(trees)
   var segments = List<Segment>(), at: Size = 0
+
+  // Without these, a rule that reads far ahead and then fails would do so again at each keyword.
+  var visits = VisitsByRule()
   while at < pieces.size {
     if pieces[at] is :token(token) and keywords.get((token.kind, token.text)) is some(choices) {
-      match first_fit(rules, choices, pieces, at) {
+      match first_fit(rules, choices, pieces, at, edit visits) {
         :matched(rule, prefix) => {
           at = prefix.end
           segments.push(:use(Use { rule, at: token.at }, prefix.captures))
@@ -43,10 +48,36 @@ pub fn scan(rules: [Rule], keywords: Keywords, trees: [Tree]) -> List<Segment> {
 type Fit = matched(Size, Prefix) | missed(Furthest)
 
 // Tries the rules whose indexes are `choices`. Any other would fail at the keyword itself.
-fn first_fit(rules: [Rule], choices: [Size], pieces: [Piece], start: Size) -> Fit {
+fn first_fit(
+  rules: [Rule],
+  choices: [Size],
+  pieces: [Piece],
+  start: Size,
+  edit visits: VisitsByRule,
+) -> Fit {
+  fit = try_in_turn(rules, choices, pieces, start, edit visits)
+  if fit is :matched(_, _) { return fit }
+
+  // The furthest point may be beyond a fork that an earlier keyword's attempt visited.
+  visits.clear()
+  try_in_turn(rules, choices, pieces, start, edit visits)
+}
+
+fn try_in_turn(
+  rules: [Rule],
+  choices: [Size],
+  pieces: [Piece],
+  start: Size,
+  edit visits: VisitsByRule,
+) -> Fit {
   var furthest = Furthest { piece: start }
   for rule in choices {
-    match attempt_from(rules[rule].pattern, pieces, start) {
+    match attempt_from(
+      rules[rule].pattern,
+      pieces,
+      start,
+      edit visits.get_or_insert(rule, Visits()),
+    ) {
       :matched(prefix) => return :matched(rule, prefix)
       :missed(reached) => furthest.merge(reached)
     }

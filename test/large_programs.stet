@@ -53,6 +53,11 @@ fn run_large_programs() {
   sets = "set (a, b + c + d e); ".repeat(100_000)
   expect_outcome("many runs", lets, "let a = b + c + d e; ".repeat(100_000), sets.trim(), 1_200_000)
 
+  // At each use, the first rule looks for a `;` as far as the end of the program.
+  unended = [lets[0], Rule.parse("let $n = $v", "$n $v")]
+  short = "let a = b c d e f g h ".repeat(100_000)
+  expect_outcome("long misses", unended, short, "a b c d e f g h ".repeat(100_000).trim())
+
   rules = List.filled_by(10_000, n => Rule.parse("k{n} $($x),* ;", "$($x)*"))
   each_once = List.filled_by(10_000, n => "k{n} a, b, c, d, e; ").join("")
   expect_outcome("many rules", rules, each_once.repeat(10), "a b c d e ".repeat(100_000).trim())

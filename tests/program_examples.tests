@@ -78,6 +78,17 @@ test "a keyword that no rule fits is a mismatch, whose index counts from the key
   expect outcome("all(a b)") == "input:1:7: expected `)` or `,`, but found `b`"
 }
 
+test "a mismatch has the furthest point, even if an earlier keyword's rule failed there too" {
+  rules = [Rule.parse("k $($x)+ ;", ""), Rule.parse("k a", "")]
+  expect outcome_by(rules, "(k a k b c d)")
+    == "input:1:13: expected `;` or any token or group, but found `)`"
+}
+
+test "a rule that read past its use's end still fits at the next keyword" {
+  rules = [Rule.parse("k $(!)? $($x $y $z .)?", "[$($x)?]")]
+  expect outcome_by(rules, "k k k ! k a b c .") == "[] [] [] [a]"
+}
+
 test "a mismatch has the chain of uses that it arose in" {
   error = failure(`unless x { let y = twice(1, 2); }`)
   expect "{error}"
