@@ -15,11 +15,31 @@ NoKeyword is Shown {
 pub type Keywords = Map<(Kind, Text), List<Size>>
 
 pub fn keywords_of(rules: [Rule]) -> Keywords fails NoKeyword {
+  claim succeeds == every rule in rules { rule.pattern.keyword() is not none }
+  claim if succeeds { are_keywords_of(result, rules) }
+  claim if fails missing {
+    rules.find_where(rule => rule.pattern.keyword() is none) == missing.rule
+  }
+
   var keywords = Keywords()
   for index, rule in rules {
+    invariant are_keywords_of(keywords, rules[..index])
+
     keyword = rule.pattern.keyword() else fail NoKeyword { rule: index }
     keywords.get_or_insert(keyword, []).push(index)
   }
 
   keywords
+}
+
+// Each rule's keyword is there, and each rule that's listed has the keyword that it's under.
+pub spec fn are_keywords_of(keywords: Keywords, rules: [Rule]) -> Bool {
+  (every rule in rules {
+    rule.pattern.keyword() is some(keyword) and keywords.has(keyword)
+  })
+    and every keyword, indexes in keywords {
+      every index in indexes {
+        index < rules.size and rules[index].pattern.keyword() == keyword
+      }
+    }
 }

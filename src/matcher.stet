@@ -57,6 +57,12 @@ pub fn attempt_from(
   start: Size,
   edit visits: Visits,
 ) -> PrefixAttempt {
+  proved require skips_stay_inside(pieces), start <= pieces.size, pattern.keyword() is not none
+  claim if result is :matched(prefix) { start < prefix.end <= pieces.size }
+  claim if result is :matched(prefix) { are_nested_as(prefix.captures, pattern.depths) }
+  claim if result is :missed(reached) { start <= reached.piece <= pieces.size }
+  claim terminates
+
   // The set's memory grows with the distance from `first`, so it starts afresh whenever it can.
   if not (visits.first <= start < visits.last) { visits = Visits { first: start } }
 
@@ -78,9 +84,11 @@ fn search(
 ) -> Reading? {
   spec fork_visits = (pieces.size + 1) * pattern.fork_count
 
-  proved require skips_stay_inside(pieces)
+  proved require skips_stay_inside(pieces), visits.first <= start <= pieces.size
+  claim if result is some(reading) { start <= reading.end <= pieces.size }
+  claim if result is some(reading) and pattern.keyword() is not none { start < reading.end }
   claim if result is some(reading) { is_whole_trail(pattern, pieces, reading.trail) }
-  claim furthest.piece <= max(old furthest.piece, pieces.size)
+  claim old furthest.piece <= furthest.piece <= max(old furthest.piece, pieces.size)
   claim terminates
 
   // The search never takes exponential time. It runs through the program at most twice from the
@@ -113,9 +121,15 @@ fn search(
       every i in 0..j { retries[i].trail_size <= retries[j].trail_size }
     }
 
+    // Nothing happens until a keyword has been read.
+    invariant if pattern.keyword() is not none {
+      (step.instruction == 0 or start < step.piece)
+        and every retry in retries { start < retry.step.piece }
+    }
+
     // The search ends, since it can't jump twice without using up one of a fork's branches.
-    invariant step.piece <= pieces.size
-    invariant every retry in retries { retry.step.piece <= pieces.size }
+    invariant visits.first <= start <= step.piece <= pieces.size
+    invariant every retry in retries { start <= retry.step.piece <= pieces.size }
     invariant jumped_at == -1
       or (pattern.program.get(jumped_at) is some(:jump(target))
         and target <= step.instruction < jumped_at
@@ -126,12 +140,10 @@ fn search(
     prove keeps_scope(pattern.program, pattern.scopes, pattern.depths.values(), step.instruction)
     spec tried_before = visits.tried
     next: Step? = match fetch(pattern, step) {
-      :require_next(:end_of_input) if extent == :prefix => Step {
-        ..step,
-        instruction: step.instruction + 1,
-      }
       :require_next(expected) => if piece_after(expected, pieces, step.piece) is some(piece) {
         Step { instruction: step.instruction + 1, piece }
+      } else if extent == :prefix and expected is :end_of_input {
+        Step { ..step, instruction: step.instruction + 1 }
       } else {
         furthest.note(step.piece, expected)
         none

@@ -4,7 +4,7 @@ import ./budget { Budget, Limit }
 import ./filling { FillError }
 import ./keywords { NoKeyword, keywords_of }
 import ./mismatch { Mismatch }
-import ./rules { Rule }
+import ./rules { Rule, total_written }
 import ./scanning { Segment, Use, scan }
 import ./trees { Lexeme, Position, Tree, nest }
 
@@ -44,11 +44,20 @@ type Pending { segment: Segment, depth: Size }
 // This doesn't recurse, since uses may be nested to any depth.
 pub fn expand(rules: [Rule], program: [Tree], limit: Limit) -> List<Tree>
     fails NoKeyword | UseError {
+  claim total_written() <= limit
+  claim terminates
+
   keywords = keywords_of(rules)
   var output = List<Lexeme>(), stack = List<Pending>(), chain = List<Use>()
   var budget = Budget { left: limit }
   read_next(edit stack, scan(rules, keywords, program), 0)
   while stack.pop() is some(next) {
+    invariant every pending in stack { pending.segment.suits(rules) }
+    invariant budget.left is some(left) and total_written() + left == limit
+
+    // A replacement either spends some of the budget, or adds nothing to the stack.
+    decreases (budget.left else 0, stack.size)
+
     chain.truncate(next.depth)
     match take next.segment {
       :plain(lexeme) => output.push(lexeme)
@@ -71,5 +80,8 @@ pub fn expand(rules: [Rule], program: [Tree], limit: Limit) -> List<Tree>
 
 // Puts the segments on the stack, with the first one on top.
 fn read_next(edit stack: List<Pending>, take segments: List<Segment>, depth: Size) {
-  while segments.pop() is some(segment) { stack.push(Pending { segment, depth }) }
+  claim stack == old stack + (old segments).reversed().map(segment => Pending { segment, depth })
+
+  segments.reverse()
+  for segment in take segments { stack.push(Pending { segment, depth }) }
 }

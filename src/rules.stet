@@ -1,7 +1,7 @@
 // Rules, which pair a pattern with a template that agrees with it, and their expansion.
 
 import ./budget { Budget }
-import ./captures { Captures }
+import ./captures { Captures, are_nested_as }
 import ./filling { FillError }
 import ./matcher { attempt }
 import ./mismatch { Furthest, Mismatch }
@@ -74,16 +74,41 @@ pub spec fn Rule.lexemes_due(self, captures: Captures) -> [Lexeme] {
   filling.lexemes_due(@template, captures, [])
 }
 
+internal fn Rule.fill(self, captures: Captures) -> List<Tree> fails FillError {
+  proved require are_nested_as(captures, @pattern.depths)
+  claim succeeds == @can_fill(captures)
+  claim if succeeds { lexemes_of(result) == @lexemes_due(captures) }
+
+  proof parts.checked_template_has_parts(@template, captures, @pattern.depths)
+  var output = List<Tree>()
+  filling.fill(@template, captures, [], edit output)
+  output
+}
+
+// How many tokens and brackets templates have written in the call that a claim is about.
+pub spec fn total_written() -> Int {
+  Rule.fill.calls.sum(call => if call.result is some(output) { lexemes_of(output).size } else { 0 })
+}
+
 // Fills the template and takes its size off the budget. If that overdraws it, this builds nothing
 // and returns none.
 internal fn Rule.fill_within(self, captures: Captures, edit budget: Budget) -> List<Tree>?
     fails FillError {
+  proved require are_nested_as(captures, @pattern.depths)
+  claim succeeds == @can_fill(captures)
+  claim if succeeds { budget.has_spent(old budget, @lexemes_due(captures).size) }
+  claim if succeeds { (result is none) == budget.is_overdrawn() }
+  claim if succeeds and result is some(output) { lexemes_of(output) == @lexemes_due(captures) }
+
+  // Nothing is built unless all of it fits.
+  claim before Rule.fill {
+    @can_fill(captures) and (old budget).left is some(left) and @lexemes_due(captures).size <= left
+  }
+
+  proof parts.checked_template_has_parts(@template, captures, @pattern.depths)
   budget.pay_for(@template, captures, [])
   if budget.is_overdrawn() { return none }
-
-  var output = List<Tree>()
-  filling.fill(@template, captures, [], edit output)
-  output
+  @fill(captures)
 }
 
 // `rule` is the index of the rule that matched.
@@ -168,9 +193,7 @@ pub fn expand(rules: [Rule], input: [Tree]) -> Expansion fails Mismatch | FillEr
     match attempt(rule.pattern, pieces) {
       :missed(reached) => furthest.merge(reached)
       :matched(captures) => {
-        proof parts.checked_template_has_parts(rule.template, captures, rule.pattern.depths)
-        var output = List<Tree>()
-        filling.fill(rule.template, captures, [], edit output)
+        output = rule.fill(captures)
         return Expansion { rule: index, captures, output }
       }
     }

@@ -1,12 +1,12 @@
 // Finds the outermost uses in a program or a replacement. What a use is replaced by can't take
 // tokens from after it, so they can all be found before any is replaced.
 
-import ./captures { Captures }
-import ./keywords { Keywords }
+import ./captures { Captures, are_nested_as }
+import ./keywords { Keywords, are_keywords_of }
 import ./matcher { Prefix, Visits, attempt_from }
 import ./mismatch { Furthest, Mismatch }
 import ./rules { Rule }
-import ./trees { Lexeme, Piece, Position, Tree, flatten }
+import ./trees { Lexeme, Piece, Position, Tree, flatten, lexemes_of, skips_stay_inside }
 
 // A rule's index, and the position of the keyword at which it's used.
 pub data Use { rule: Size, at: Position }
@@ -16,15 +16,30 @@ pub type Segment =
   | use(Use, Captures)
   | mismatch(Mismatch)  // No rule fits at a keyword, and nothing after it was read.
 
+// A use has captures that its rule's template can be given.
+pub spec fn Segment.suits(self, rules: [Rule]) -> Bool {
+  if self is :use(use, captures) {
+    rules.get(use.rule) is some(rule) and are_nested_as(captures, rule.pattern.depths)
+  }
+}
+
 type VisitsByRule = Map<Size, Visits>
 
 pub fn scan(rules: [Rule], keywords: Keywords, trees: [Tree]) -> List<Segment> {
+  proved require are_keywords_of(keywords, rules)
+  claim every segment in result { segment.suits(rules) }
+  claim result.size <= lexemes_of(trees).size
+  claim terminates
+
   pieces = flatten(trees)
   var segments = List<Segment>(), at: Size = 0
 
   // Without these, a rule that reads far ahead and then fails would do so again at each keyword.
   var visits = VisitsByRule()
   while at < pieces.size {
+    invariant every segment in segments { segment.suits(rules) }
+    decreases pieces.size - at
+
     if pieces[at] is :token(token) and keywords.get((token.kind, token.text)) is some(choices) {
       match first_fit(rules, choices, pieces, at, edit visits) {
         :matched(rule, prefix) => {
@@ -55,6 +70,9 @@ fn first_fit(
   start: Size,
   edit visits: VisitsByRule,
 ) -> Fit {
+  proved require can_try(rules, choices, pieces, start)
+  claim result.is_from(rules, pieces, start)
+
   fit = try_in_turn(rules, choices, pieces, start, edit visits)
   if fit is :matched(_, _) { return fit }
 
@@ -70,6 +88,9 @@ fn try_in_turn(
   start: Size,
   edit visits: VisitsByRule,
 ) -> Fit {
+  proved require can_try(rules, choices, pieces, start)
+  claim result.is_from(rules, pieces, start)
+
   var furthest = Furthest { piece: start }
   for rule in choices {
     match attempt_from(
@@ -84,4 +105,19 @@ fn try_in_turn(
   }
 
   :missed(furthest)
+}
+
+spec fn can_try(rules: [Rule], choices: [Size], pieces: [Piece], start: Int) -> Bool {
+  skips_stay_inside(pieces) and start <= pieces.size and every index in choices {
+    index < rules.size and rules[index].pattern.keyword() is not none
+  }
+}
+
+spec fn Fit.is_from(self, rules: [Rule], pieces: [Piece], start: Int) -> Bool {
+  match self {
+    :matched(index, prefix) => start < prefix.end <= pieces.size
+      and rules.get(index) is some(rule)
+      and are_nested_as(prefix.captures, rule.pattern.depths)
+    :missed(reached) => start <= reached.piece <= pieces.size
+  }
 }

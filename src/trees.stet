@@ -107,10 +107,10 @@ pub spec fn trees_at(pieces: [Piece]) -> [Tree] {
   })
 }
 
-// Skipping a group never leads past the end.
+// Skipping a group leads forward, and never past the end.
 pub spec fn skips_stay_inside(pieces: [Piece]) -> Bool {
-  every piece in pieces {
-    if piece is :open(_, after) { after <= pieces.size }
+  every index, piece in pieces {
+    if piece is :open(_, after) { index < after <= pieces.size }
   }
 }
 
@@ -157,7 +157,7 @@ pub fn flatten(trees: [Tree]) -> List<Piece> {
       }
       :group(group) => {
         entered.push(Entered { group, start: pieces.size, after: rest[1..] })
-        pieces.push(:open(group, 0))  // The index is set when the group closes.
+        pieces.push(:open(group, pieces.size + 1))  // The index is set when the group closes.
         rest = group.items
       }
     }
