@@ -1,6 +1,7 @@
 // Runs a pattern's instructions over flattened input, and backtracks when one doesn't fit.
 
 import bitset { BitSet }
+import ./balance { depth_after_piece, depth_at_start, is_deeper_by, is_well_nested }
 import ./captures { Capture, Captures, are_drawn_from, are_nested_as, take_none_of }
 import ./mismatch { Furthest }
 import ./patterns { Expected, Fork, Instruction, Pattern }
@@ -29,7 +30,7 @@ pub fn Visits.new() -> Visits { Visits {} }
 pub type Attempt = matched(Captures) | missed(Furthest)
 
 pub fn attempt(pattern: Pattern, pieces: [Piece]) -> Attempt {
-  proved require skips_stay_inside(pieces)
+  proved require skips_stay_inside(pieces), is_well_nested(pieces)
   claim if result is :matched(captures) { are_nested_as(captures, pattern.depths) }
   claim if result is :matched(captures) { are_drawn_from(captures, trees_at(pieces)) }
   claim if result is :matched(captures) { take_none_of(captures, pattern.hole_separators()) }
@@ -57,8 +58,10 @@ pub fn attempt_from(
   start: Size,
   edit visits: Visits,
 ) -> PrefixAttempt {
-  proved require skips_stay_inside(pieces), start <= pieces.size, pattern.keyword() is not none
+  proved require skips_stay_inside(pieces), is_well_nested(pieces)
+  proved require start <= pieces.size, pattern.keyword() is not none
   claim if result is :matched(prefix) { start < prefix.end <= pieces.size }
+  claim if result is :matched(prefix) { is_deeper_by(pieces, start, prefix.end, 0) }
   claim if result is :matched(prefix) { are_nested_as(prefix.captures, pattern.depths) }
   claim if result is :missed(reached) { start <= reached.piece <= pieces.size }
   claim terminates
@@ -84,9 +87,11 @@ fn search(
 ) -> Reading? {
   spec fork_visits = (pieces.size + 1) * pattern.fork_count
 
-  proved require skips_stay_inside(pieces), visits.first <= start <= pieces.size
+  proved require skips_stay_inside(pieces), is_well_nested(pieces)
+  proved require visits.first <= start <= pieces.size
   claim if result is some(reading) { start <= reading.end <= pieces.size }
   claim if result is some(reading) and pattern.keyword() is not none { start < reading.end }
+  claim if result is some(reading) { is_deeper_by(pieces, start, reading.end, 0) }
   claim if result is some(reading) { is_whole_trail(pattern, pieces, reading.trail) }
   claim old furthest.piece <= furthest.piece <= max(old furthest.piece, pieces.size)
   claim terminates
@@ -100,6 +105,7 @@ fn search(
   // The jump that has been taken since the last fork or retry, if any.
   spec var jumped_at = -1
 
+  proof depth_at_start(pieces, start)
   while step.instruction < pattern.program.size {
     spec branches_left = 2 * untried(visits.tried, fork_visits) + retries.size
     spec fetches_left = (2 * branches_left + 1 + Int(jumped_at == -1)) * pattern.program.size
@@ -107,19 +113,23 @@ fn search(
 
     // The trail is a path to this instruction, and each capture has a tree that it may take.
     invariant is_trail(pattern, trail)
-    invariant pattern.scopes.get(step.instruction) == scope_after(pattern, trail, trail.size)
+    invariant scope_at(pattern, step.instruction) == scope_after(pattern, trail, trail.size)
     invariant every taken in trail { captures_a_tree(pattern, pieces, taken) }
 
     // That will still be so after going back to any retry.
     invariant every retry in retries {
       retry.trail_size <= trail.size
-        and pattern.scopes.get(retry.step.instruction)
+        and scope_at(pattern, retry.step.instruction)
           == scope_after(pattern, trail, retry.trail_size)
     }
 
     invariant every j in 0..retries.size {
       every i in 0..j { retries[i].trail_size <= retries[j].trail_size }
     }
+
+    // It only leaves the groups that it has entered.
+    invariant is_in_step(pattern, pieces, start, step)
+    invariant every retry in retries { is_in_step(pattern, pieces, start, retry.step) }
 
     // Nothing happens until a keyword has been read.
     invariant if pattern.keyword() is not none {
@@ -138,6 +148,7 @@ fn search(
     decreases fetches_left
 
     prove keeps_scope(pattern.program, pattern.scopes, pattern.depths.values(), step.instruction)
+    proof depth_after_piece(pieces, start, step.piece, pattern.scopes[step.instruction].brackets)
     spec tried_before = visits.tried
     next: Step? = match fetch(pattern, step) {
       :require_next(expected) => if piece_after(expected, pieces, step.piece) is some(piece) {
@@ -301,17 +312,28 @@ fn tree_at(piece: Piece) -> Tree {
 
 // The rest of this file is for the proofs above.
 
+// An instruction's scope, apart from its brackets, which a trail doesn't record.
+spec fn scope_at(pattern: Pattern, instruction: Int) -> Scope? {
+  Scope { ..try pattern.scopes.get(instruction), brackets: 0 }
+}
+
 // The scope that the first `count` steps of a trail lead to.
 spec fn scope_after(pattern: Pattern, trail: [Step], count: Int) -> Scope {
   last = trail.get(count - 1) else return Scope {}
-  pattern.scopes.get(last.instruction + 1) else Scope {}
+  scope_at(pattern, last.instruction + 1) else Scope {}
+}
+
+// Since `start`, the input has gone into as many groups as the pattern has.
+spec fn is_in_step(pattern: Pattern, pieces: [Piece], start: Int, step: Step) -> Bool {
+  pattern.scopes.get(step.instruction) is some(scope)
+    and is_deeper_by(pieces, start, step.piece, scope.brackets)
 }
 
 // Each step enters, leaves or captures, in the scope that the steps before it led to.
 spec fn is_trail(pattern: Pattern, trail: [Step]) -> Bool {
   every index, step in trail {
     pattern.program.get(step.instruction) is some(:capture(_) | :enter(_) | :leave(_, _))
-      and pattern.scopes.get(step.instruction) == scope_after(pattern, trail, index)
+      and scope_at(pattern, step.instruction) == scope_after(pattern, trail, index)
   }
 }
 

@@ -258,6 +258,7 @@ spec fn Compiler.scope(self) -> Scope { @scopes.last() else Scope {} }
 spec fn Compiler.is_ready_for(self, hole_count: Int, depth: Int) -> Bool {
   @scopes.size == @program.size + 1
     and @fork_count <= @program.size
+    and @scope().brackets >= 0
     and @scope().open.size == depth
     and (depth > 0 or @scope().finished == @depths.size)
     and every span in @scope().open {
@@ -274,7 +275,12 @@ spec fn Compiler.extends(self, before: Compiler, depth: Int) -> Bool {
     and keeps_depths(before.depths, @depths)
     and 0 <= @fork_count - before.fork_count <= @program.size - start
     and @scopes.size == @program.size + 1
-    and @scope() == (if depth == 0 { Scope { finished: @depths.size } } else { before.scope() })
+    and @scope()
+      == (if depth == 0 {
+        Scope { ..before.scope(), finished: @depths.size }
+      } else {
+        before.scope()
+      })
     and every hole in before.depths.size..@depths.size { @depths.values()[hole] >= depth }
     and every at in start..@program.size { keeps_scope(@program, @scopes, @depths.values(), at) }
     and every at in start..@program.size { loops_by_forks(@program, @fork_count, at) }

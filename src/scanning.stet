@@ -1,6 +1,7 @@
 // Finds the outermost uses in a program or a replacement. What a use is replaced by can't take
 // tokens from after it, so they can all be found before any is replaced.
 
+import ./balance { is_deeper_by, is_well_nested }
 import ./captures { Captures, are_nested_as }
 import ./keywords { Keywords, are_keywords_of }
 import ./matcher { Prefix, Visits, attempt_from }
@@ -108,14 +109,18 @@ fn try_in_turn(
 }
 
 spec fn can_try(rules: [Rule], choices: [Size], pieces: [Piece], start: Int) -> Bool {
-  skips_stay_inside(pieces) and start <= pieces.size and every index in choices {
-    index < rules.size and rules[index].pattern.keyword() is not none
-  }
+  skips_stay_inside(pieces)
+    and is_well_nested(pieces)
+    and start <= pieces.size
+    and every index in choices {
+      index < rules.size and rules[index].pattern.keyword() is not none
+    }
 }
 
 spec fn Fit.is_from(self, rules: [Rule], pieces: [Piece], start: Int) -> Bool {
   match self {
     :matched(index, prefix) => start < prefix.end <= pieces.size
+      and is_deeper_by(pieces, start, prefix.end, 0)
       and rules.get(index) is some(rule)
       and are_nested_as(prefix.captures, rule.pattern.depths)
     :missed(reached) => start <= reached.piece <= pieces.size

@@ -1,5 +1,7 @@
 // Token trees: the tokens of a caller's language, nested by their brackets.
 
+import ./balance { is_well_nested, open_at, skips_are_level }
+
 // Where a token was written. Matching only carries positions along and never compares them, so a
 // caller's own lexer may count in any way, and one input may mix several sources.
 pub data Position { source: Frozen<Text>, line: Int, column: Int, offset: Int }
@@ -107,10 +109,10 @@ pub spec fn trees_at(pieces: [Piece]) -> [Tree] {
   })
 }
 
-// Skipping a group leads forward, and never past the end.
+// Skipping a group never leads back, or past the end.
 pub spec fn skips_stay_inside(pieces: [Piece]) -> Bool {
   every index, piece in pieces {
-    if piece is :open(_, after) { index < after <= pieces.size }
+    if piece is :open(_, after) { index <= after <= pieces.size }
   }
 }
 
@@ -123,6 +125,7 @@ pub fn flatten(trees: [Tree]) -> List<Piece> {
   claim result.map(piece => piece.lexeme()) == lexemes_of(trees)
   claim trees_at(result) == subtrees(trees)
   claim skips_stay_inside(result)
+  claim is_well_nested(result)
   claim terminates
   claim never panics
 
@@ -135,6 +138,12 @@ pub fn flatten(trees: [Tree]) -> List<Piece> {
       pieces.get(outer.start) is some(:open(opened, _)) and opened == outer.group
     }
 
+    invariant open_at(lexemes_of(trees), pieces.size) == entered.map(outer => outer.group.bracket)
+    invariant every level, inner in entered {
+      open_at(lexemes_of(trees), inner.start) == entered[..level].map(outer => outer.group.bracket)
+    }
+
+    invariant skips_are_level(pieces, lexemes_of(trees))
     invariant skips_stay_inside(pieces)
     decreases lexemes_of(trees).size - pieces.size
 
@@ -157,7 +166,7 @@ pub fn flatten(trees: [Tree]) -> List<Piece> {
       }
       :group(group) => {
         entered.push(Entered { group, start: pieces.size, after: rest[1..] })
-        pieces.push(:open(group, pieces.size + 1))  // The index is set when the group closes.
+        pieces.push(:open(group, pieces.size))  // The index is set when the group closes.
         rest = group.items
       }
     }

@@ -16,8 +16,9 @@ pub spec fn loops_by_forks(program: [Instruction], fork_count: Int, at: Int) -> 
 }
 
 // Where an instruction is in its pattern. `open` has the holes of each repetition that it's inside,
-// the outermost first, and the holes below `finished` have their whole captures.
-pub spec data Scope { open: List<Span> = [], finished: Int = 0 }
+// the outermost first, and the holes below `finished` have their whole captures. `brackets` is how
+// many of the pattern's groups it's inside.
+pub spec data Scope { open: List<Span> = [], finished: Int = 0, brackets: Int = 0 }
 
 pub spec data Span { first: Int, end: Int }
 
@@ -32,10 +33,12 @@ pub spec fn Scope.inside(self, span: Span) -> Scope { Scope { ..self, open: @ope
 
 pub spec fn Scope.after(self, instruction: Instruction) -> Scope {
   match instruction {
-    :capture(hole) if @open.is_empty() => Scope { finished: hole + 1 }
+    :capture(hole) if @open.is_empty() => Scope { ..self, finished: hole + 1 }
     :enter(holes) => @inside(Span.of(holes))
-    :leave(holes, _) if @open.size <= 1 => Scope { finished: holes.end }
+    :leave(holes, _) if @open.size <= 1 => Scope { ..self, open: [], finished: holes.end }
     :leave(_, _) => Scope { ..self, open: @open[..@open.size - 1] }
+    :require_next(:open(_)) => Scope { ..self, brackets: @brackets + 1 }
+    :require_next(:close(_)) => Scope { ..self, brackets: @brackets - 1 }
     else => self
   }
 }
@@ -47,6 +50,7 @@ pub spec fn keeps_scope(program: [Instruction], scopes: [Scope], depths: [Size],
   instruction = program.get(at) else return false
   scope = scopes.get(at) else return false
   scopes.get(at + 1) == scope.after(instruction) and match instruction {
+    :require_next(:close(_)) => scope.brackets > 0
     :require_next(_) => true
     :capture(hole) => hole < depths.size
       and depths[hole] == scope.open.size
