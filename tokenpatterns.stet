@@ -162,10 +162,15 @@ pub fn capture(pattern: Pattern, input: [Tree]) -> Captures fails Mismatch {
 // that templates write in the whole call.
 pub fn expand_program(choices: [Rule], program: [Tree], limit: Limit = 1_000_000) -> List<Tree>
     fails NoKeyword | UseError {
+  claim if succeeds {
+    every lexeme in trees.lexemes_of(result) { not keywords.is_keyword(lexeme, choices) }
+  }
+
   // Templates never build more than the limit, even in a call that fails.
   claim rules.total_written() <= limit
   claim never uses filling.fill except [rules.Rule.fill]
   claim terminates
+  claim never panics except ["deep recursion", matcher.visit_number]
 
   programs.expand(choices, program, limit)
 }

@@ -69,3 +69,33 @@ pub proof fn depth_after_piece(pieces: [Piece], start: Int, index: Int, depth: I
 
   if index < pieces.size { prefixes_match(lexemes_in(pieces), index + 1) }
 }
+
+// What's open at the end depends on the start only by what that left open.
+pub proof fn same_unclosed(a: [Lexeme], b: [Lexeme], rest: [Lexeme]) {
+  require unclosed(a) == unclosed(b)
+  claim unclosed(a + rest) == unclosed(b + rest)
+
+  if not rest.is_empty() { same_unclosed(a, b, rest[..rest.size - 1]) }
+}
+
+proof fn unclosed_add_up(first: [Lexeme], second: [Lexeme]) {
+  claim if unclosed(second) is some(inner) {
+    match unclosed(first) {
+      some(outer) => unclosed(first + second) == outer + inner
+      none => unclosed(first + second) is none
+    }
+  }
+
+  if not second.is_empty() { unclosed_add_up(first, second[..second.size - 1]) }
+}
+
+pub proof fn inserting_keeps_balance(before: [Lexeme], inserted: [Lexeme], after: [Lexeme]) {
+  claim if is_balanced(before + after) and is_balanced(inserted) {
+    is_balanced(before + inserted + after)
+  }
+
+  if is_balanced(inserted) {
+    unclosed_add_up(before, inserted)
+    same_unclosed(before, before + inserted, after)
+  }
+}

@@ -1,7 +1,7 @@
 // The tokens that rules begin with, each of which starts a use wherever it's found.
 
 import ./rules { Rule }
-import ./trees { Kind }
+import ./trees { Kind, Lexeme }
 
 // `rule` is the index of the first rule whose pattern doesn't begin with a token that it spells
 // out.
@@ -42,4 +42,9 @@ pub spec fn are_keywords_of(keywords: Keywords, rules: [Rule]) -> Bool {
         index < rules.size and rules[index].pattern.keyword() == keyword
       }
     }
+}
+
+pub spec fn is_keyword(lexeme: Lexeme, rules: [Rule]) -> Bool {
+  lexeme is :token(token)
+    and any rule in rules { rule.pattern.keyword() == (token.kind, token.text) }
 }

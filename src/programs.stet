@@ -1,12 +1,14 @@
 // Expands shorthand throughout a program.
 
+import ./balance { inserting_keeps_balance, is_balanced }
 import ./budget { Budget, Limit }
 import ./filling { FillError }
-import ./keywords { NoKeyword, keywords_of }
+import ./keywords { NoKeyword, is_keyword, keywords_of }
+import ./matcher
 import ./mismatch { Mismatch }
 import ./rules { Rule, total_written }
-import ./scanning { Segment, Use, scan }
-import ./trees { Lexeme, Position, Tree, nest }
+import ./scanning { Segment, Use, has_mismatch, plain_lexemes, scan }
+import ./trees { Lexeme, Position, Tree, lexemes_of, nest }
 
 // `at` is the keyword of the use whose template passed the limit.
 pub data OverLimit { at: Position, limit: Limit }
@@ -44,15 +46,22 @@ type Pending { segment: Segment, depth: Size }
 // This doesn't recurse, since uses may be nested to any depth.
 pub fn expand(rules: [Rule], program: [Tree], limit: Limit) -> List<Tree>
     fails NoKeyword | UseError {
+  claim if succeeds {
+    every lexeme in lexemes_of(result) { not is_keyword(lexeme, rules) }
+  }
+
   claim total_written() <= limit
   claim terminates
+  claim never panics except ["deep recursion", matcher.visit_number]
 
   keywords = keywords_of(rules)
   var output = List<Lexeme>(), stack = List<Pending>(), chain = List<Use>()
   var budget = Budget { left: limit }
   read_next(edit stack, scan(rules, keywords, program), 0)
   while stack.pop() is some(next) {
-    invariant every pending in stack { pending.segment.suits(rules) }
+    invariant every lexeme in output { not is_keyword(lexeme, rules) }
+    invariant every segment in unread(stack) { segment.suits(rules) }
+    invariant has_mismatch(unread(stack)) or is_balanced(output + plain_lexemes(unread(stack)))
     invariant budget.left is some(left) and total_written() + left == limit
 
     // A replacement either spends some of the budget, or adds nothing to the stack.
@@ -70,7 +79,9 @@ pub fn expand(rules: [Rule], program: [Tree], limit: Limit) -> List<Tree>
 
         replacement = filled
           else fail UseError { problem: :over_limit(OverLimit { at: use.at, limit }), chain }
-        read_next(edit stack, scan(rules, keywords, replacement), chain.size)
+        segments = scan(rules, keywords, replacement)
+        proof inserting_keeps_balance(output, plain_lexemes(segments), plain_lexemes(unread(stack)))
+        read_next(edit stack, segments, chain.size)
       }
     }
   }
@@ -80,8 +91,10 @@ pub fn expand(rules: [Rule], program: [Tree], limit: Limit) -> List<Tree>
 
 // Puts the segments on the stack, with the first one on top.
 fn read_next(edit stack: List<Pending>, take segments: List<Segment>, depth: Size) {
-  claim stack == old stack + (old segments).reversed().map(segment => Pending { segment, depth })
+  claim identical(unread(stack), old segments + unread(old stack))
 
   segments.reverse()
   for segment in take segments { stack.push(Pending { segment, depth }) }
 }
+
+spec fn unread(stack: [Pending]) -> [Segment] { stack.map(pending => pending.segment).reversed() }

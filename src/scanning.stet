@@ -1,9 +1,9 @@
 // Finds the outermost uses in a program or a replacement. What a use is replaced by can't take
 // tokens from after it, so they can all be found before any is replaced.
 
-import ./balance { is_deeper_by, is_well_nested }
+import ./balance { is_balanced, is_deeper_by, is_well_nested, open_at, unclosed }
 import ./captures { Captures, are_nested_as }
-import ./keywords { Keywords, are_keywords_of }
+import ./keywords { Keywords, are_keywords_of, is_keyword }
 import ./matcher { Prefix, Visits, attempt_from }
 import ./mismatch { Furthest, Mismatch }
 import ./rules { Rule }
@@ -17,11 +17,22 @@ pub type Segment =
   | use(Use, Captures)
   | mismatch(Mismatch)  // No rule fits at a keyword, and nothing after it was read.
 
-// A use has captures that its rule's template can be given.
+// No keyword is passed over, and a use has captures that its rule's template can be given.
 pub spec fn Segment.suits(self, rules: [Rule]) -> Bool {
-  if self is :use(use, captures) {
-    rules.get(use.rule) is some(rule) and are_nested_as(captures, rule.pattern.depths)
+  match self {
+    :plain(lexeme) => not is_keyword(lexeme, rules)
+    :use(use, captures) =>
+      rules.get(use.rule) is some(rule) and are_nested_as(captures, rule.pattern.depths)
+    :mismatch(_) => true
   }
+}
+
+pub spec fn plain_lexemes(segments: [Segment]) -> [Lexeme] {
+  segments.flat_map(segment => if segment is :plain(lexeme) { [lexeme] } else { [] })
+}
+
+pub spec fn has_mismatch(segments: [Segment]) -> Bool {
+  any segment in segments { segment is :mismatch(_) }
 }
 
 type VisitsByRule = Map<Size, Visits>
@@ -29,6 +40,7 @@ type VisitsByRule = Map<Size, Visits>
 pub fn scan(rules: [Rule], keywords: Keywords, trees: [Tree]) -> List<Segment> {
   proved require are_keywords_of(keywords, rules)
   claim every segment in result { segment.suits(rules) }
+  claim has_mismatch(result) or is_balanced(plain_lexemes(result))
   claim result.size <= lexemes_of(trees).size
   claim terminates
 
@@ -39,6 +51,7 @@ pub fn scan(rules: [Rule], keywords: Keywords, trees: [Tree]) -> List<Segment> {
   var visits = VisitsByRule()
   while at < pieces.size {
     invariant every segment in segments { segment.suits(rules) }
+    invariant unclosed(plain_lexemes(segments)) == open_at(lexemes_of(trees), at)
     decreases pieces.size - at
 
     if pieces[at] is :token(token) and keywords.get((token.kind, token.text)) is some(choices) {

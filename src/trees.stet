@@ -1,6 +1,6 @@
 // Token trees: the tokens of a caller's language, nested by their brackets.
 
-import ./balance { is_well_nested, open_at, skips_are_level }
+import ./balance { is_balanced, is_well_nested, open_at, prefixes_match, skips_are_level }
 
 // Where a token was written. Matching only carries positions along and never compares them, so a
 // caller's own lexer may count in any way, and one input may mix several sources.
@@ -194,18 +194,27 @@ proof fn same_trees(a: [Piece], b: [Piece]) {
 }
 
 // A group that `nest` is inside, with the trees before it.
-type Opened { at: Position, before: List<Tree> }
+type Opened { bracket: Bracket, at: Position, before: List<Tree> }
 
 // Builds trees from their tokens and brackets, which have to be balanced. Like `flatten`, it
 // doesn't recurse.
 pub fn nest(take lexemes: List<Lexeme>) -> List<Tree> {
+  proved require is_balanced(lexemes)
+  claim lexemes_of(result) == old lexemes
+  claim never panics
+
   var trees = List<Tree>(), opened = List<Opened>()
-  for lexeme in take lexemes {
+  for index, lexeme in take lexemes {
+    invariant lexemes_before(opened) + lexemes_of(trees) == (old lexemes)[..index]
+    invariant open_at(old lexemes, index) == opened.map(outer => outer.bracket)
+
+    proof prefixes_match(old lexemes, index + 1)
     match take lexeme {
       :token(token) => trees.push(:token(token))
-      :open(_, at) => opened.push(Opened { at, before: replace(edit trees, []) })
-      :close(bracket, closed_at) => {
-        Opened { at, before } = opened.pop() else panic("a bracket is opened before it's closed")
+      :open(bracket, at) => opened.push(Opened { bracket, at, before: replace(edit trees, []) })
+      :close(_, closed_at) => {
+        Opened { bracket, at, before } =
+          opened.pop() else panic("a bracket is opened before it's closed")
         items = replace(edit trees, before)
         trees.push(:group(Group { bracket, items, opened_at: at, closed_at }))
       }
@@ -213,6 +222,11 @@ pub fn nest(take lexemes: List<Lexeme>) -> List<Tree> {
   }
 
   trees
+}
+
+// What comes before the innermost group's items.
+spec fn lexemes_before(opened: [Opened]) -> [Lexeme] {
+  opened.flat_map(outer => lexemes_of(outer.before) + [Lexeme.open(outer.bracket, outer.at)])
 }
 
 // Writes trees for people to read, on one line unless a token has a line break.
