@@ -162,8 +162,21 @@ pub fn capture(pattern: Pattern, input: [Tree]) -> Captures fails Mismatch {
 // that templates write in the whole call.
 pub fn expand_program(choices: [Rule], program: [Tree], limit: Limit = 1_000_000) -> List<Tree>
     fails NoKeyword | UseError {
+  claim if succeeds { not keywords.has_keyword(result, choices) }
+
+  // The program is made of uses, which begin at keywords, and of other tokens and brackets. Those
+  // come out unchanged, and nothing is added but in a use's place. Where a use ends is only tested.
   claim if succeeds {
-    every lexeme in trees.lexemes_of(result) { not keywords.is_keyword(lexeme, choices) }
+    segments = scanning.scan(choices, keywords.keywords_of(choices), program)
+    scanning.source_of(segments) == trees.lexemes_of(program)
+      and scanning.replaces_only_uses(segments, trees.lexemes_of(result))
+      and every segment in segments { segment.suits(choices) }
+  }
+
+  // It fails whenever a rule has no keyword, and otherwise only if the program has one.
+  claim match keywords.first_without_keyword(choices) {
+    some(first) => fails NoKeyword(missing) and missing.rule == first
+    none => succeeds or (fails UseError(_) and keywords.has_keyword(program, choices))
   }
 
   // Templates never build more than the limit, even in a call that fails.

@@ -3,11 +3,11 @@
 import ./balance { inserting_keeps_balance, is_balanced }
 import ./budget { Budget, Limit }
 import ./filling { FillError }
-import ./keywords { NoKeyword, is_keyword, keywords_of }
+import ./keywords { NoKeyword, first_without_keyword, has_keyword, is_keyword, keywords_of }
 import ./matcher
 import ./mismatch { Mismatch }
 import ./rules { Rule, total_written }
-import ./scanning { Segment, Use, has_mismatch, plain_lexemes, scan }
+import ./scanning { Segment, Use, has_mismatch, plain_lexemes, replaces_only_uses, scan }
 import ./trees { Lexeme, Position, Tree, lexemes_of, nest }
 
 // `at` is the keyword of the use whose template passed the limit.
@@ -46,8 +46,15 @@ type Pending { segment: Segment, depth: Size }
 // This doesn't recurse, since uses may be nested to any depth.
 pub fn expand(rules: [Rule], program: [Tree], limit: Limit) -> List<Tree>
     fails NoKeyword | UseError {
+  claim if succeeds { not has_keyword(result, rules) }
   claim if succeeds {
-    every lexeme in lexemes_of(result) { not is_keyword(lexeme, rules) }
+    segments = scan(rules, keywords_of(rules), program)
+    not has_mismatch(segments) and replaces_only_uses(segments, lexemes_of(result))
+  }
+
+  claim match first_without_keyword(rules) {
+    some(first) => fails NoKeyword(missing) and missing.rule == first
+    none => succeeds or (fails UseError(_) and has_keyword(program, rules))
   }
 
   claim total_written() <= limit
@@ -58,20 +65,35 @@ pub fn expand(rules: [Rule], program: [Tree], limit: Limit) -> List<Tree>
   var output = List<Lexeme>(), stack = List<Pending>(), chain = List<Use>()
   var budget = Budget { left: limit }
   read_next(edit stack, scan(rules, keywords, program), 0)
+
+  // The program's own segments, and how many of them have been read.
+  spec outermost = unread(stack)
+  spec var done = 0
+
   while stack.pop() is some(next) {
     invariant every lexeme in output { not is_keyword(lexeme, rules) }
     invariant every segment in unread(stack) { segment.suits(rules) }
     invariant has_mismatch(unread(stack)) or is_balanced(output + plain_lexemes(unread(stack)))
     invariant budget.left is some(left) and total_written() + left == limit
 
+    // The rest of those are at the bottom of the stack, and all that's above them is from a use.
+    invariant 0 <= done <= outermost.size <= done + stack.size
+    invariant every i in done..outermost.size {
+      identical(stack[outermost.size - 1 - i].segment, outermost[i])
+    }
+
+    invariant done + stack.size == outermost.size or outermost.get(done - 1) is some(:use(_, _, _))
+    invariant not has_mismatch(outermost[..done]) and replaces_only_uses(outermost[..done], output)
+
     // A replacement either spends some of the budget, or adds nothing to the stack.
     decreases (budget.left else 0, stack.size)
 
+    spec done = max(done, outermost.size - stack.size)
     chain.truncate(next.depth)
     match take next.segment {
       :plain(lexeme) => output.push(lexeme)
       :mismatch(mismatch) => fail UseError { problem: :mismatch(mismatch), chain }
-      :use(use, captures) => {
+      :use(use, captures, _) => {
         chain.push(use)
         filled = rules[use.rule].fill_within(captures, edit budget) catch error {
           fail UseError { problem: :cannot_fill(error), chain }

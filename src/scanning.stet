@@ -3,7 +3,7 @@
 
 import ./balance { is_balanced, is_deeper_by, is_well_nested, open_at, unclosed }
 import ./captures { Captures, are_nested_as }
-import ./keywords { Keywords, are_keywords_of, is_keyword }
+import ./keywords { Keywords, are_keywords_of, has_keyword, is_keyword }
 import ./matcher { Prefix, Visits, attempt_from }
 import ./mismatch { Furthest, Mismatch }
 import ./rules { Rule }
@@ -14,21 +14,48 @@ pub data Use { rule: Size, at: Position }
 
 pub type Segment =
   | plain(Lexeme)  // It's outside every use.
-  | use(Use, Captures)
+  | use(Use, Captures, ProofOnly<List<Lexeme>>)  // The list is what it took.
   | mismatch(Mismatch)  // No rule fits at a keyword, and nothing after it was read.
 
-// No keyword is passed over, and a use has captures that its rule's template can be given.
+// No keyword is passed over. A use begins with one, and has captures that its rule's template can
+// be given.
 pub spec fn Segment.suits(self, rules: [Rule]) -> Bool {
   match self {
     :plain(lexeme) => not is_keyword(lexeme, rules)
-    :use(use, captures) =>
-      rules.get(use.rule) is some(rule) and are_nested_as(captures, rule.pattern.depths)
+    :use(use, captures, taken) => taken.first() is some(first)
+      and is_keyword(first, rules)
+      and rules.get(use.rule) is some(rule)
+      and are_nested_as(captures, rule.pattern.depths)
     :mismatch(_) => true
   }
 }
 
 pub spec fn plain_lexemes(segments: [Segment]) -> [Lexeme] {
   segments.flat_map(segment => if segment is :plain(lexeme) { [lexeme] } else { [] })
+}
+
+// All that the segments were made from.
+pub spec fn source_of(segments: [Segment]) -> [Lexeme] {
+  segments.flat_map(segment => match segment {
+    :plain(lexeme) => [lexeme]
+    :use(_, _, taken) => taken[..]
+    :mismatch(_) => []
+  })
+}
+
+// The output has each plain segment in its place, and anything else only in the place of a use.
+pub spec fn replaces_only_uses(segments: [Segment], output: [Lexeme]) -> Bool {
+  decreases segments.size + output.size
+
+  last = segments.last() else return output.is_empty()
+  earlier = segments[..segments.size - 1]
+  match last {
+    :plain(lexeme) =>
+      output.last() == lexeme and replaces_only_uses(earlier, output[..output.size - 1])
+    :use(_, _, _) => replaces_only_uses(earlier, output)
+      or (not output.is_empty() and replaces_only_uses(segments, output[..output.size - 1]))
+    :mismatch(_) => false
+  }
 }
 
 pub spec fn has_mismatch(segments: [Segment]) -> Bool {
@@ -40,7 +67,9 @@ type VisitsByRule = Map<Size, Visits>
 pub fn scan(rules: [Rule], keywords: Keywords, trees: [Tree]) -> List<Segment> {
   proved require are_keywords_of(keywords, rules)
   claim every segment in result { segment.suits(rules) }
+  claim has_mismatch(result) or source_of(result) == lexemes_of(trees)
   claim has_mismatch(result) or is_balanced(plain_lexemes(result))
+  claim (every segment in result { segment is :plain(_) }) or has_keyword(trees, rules)
   claim result.size <= lexemes_of(trees).size
   claim terminates
 
@@ -51,14 +80,20 @@ pub fn scan(rules: [Rule], keywords: Keywords, trees: [Tree]) -> List<Segment> {
   var visits = VisitsByRule()
   while at < pieces.size {
     invariant every segment in segments { segment.suits(rules) }
+    invariant (every segment in segments { segment is :plain(_) }) or has_keyword(trees, rules)
+    invariant source_of(segments) == lexemes_of(trees)[..at]
     invariant unclosed(plain_lexemes(segments)) == open_at(lexemes_of(trees), at)
+    invariant segments.size <= at <= pieces.size
     decreases pieces.size - at
 
     if pieces[at] is :token(token) and keywords.get((token.kind, token.text)) is some(choices) {
+      prove rules[choices[0]].pattern.keyword() == (token.kind, token.text)
+      prove is_keyword(lexemes_of(trees)[at], rules)
       match first_fit(rules, choices, pieces, at, edit visits) {
         :matched(rule, prefix) => {
+          spec taken = lexemes_of(trees)[at..prefix.end]
           at = prefix.end
-          segments.push(:use(Use { rule, at: token.at }, prefix.captures))
+          segments.push(:use(Use { rule, at: token.at }, prefix.captures, proof_only(taken)))
         }
         :missed(furthest) => {
           segments.push(:mismatch(furthest.report_from(at, pieces)))

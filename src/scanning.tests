@@ -15,7 +15,7 @@ fn scanned(text: Str) -> Text {
       :plain(:token(token)) => token.text
       :plain(:open(bracket, _)) => "{bracket.opener}"
       :plain(:close(bracket, _)) => "{bracket.closer}"
-      :use(use, _) => "{use.rule}@{use.at.column}"
+      :use(use, _, _) => "{use.rule}@{use.at.column}"
       :mismatch(mismatch) => "<{mismatch.index} {mismatch}>"
     })
     .join(" ")
