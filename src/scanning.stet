@@ -2,7 +2,7 @@
 // tokens from after it, so they can all be found before any is replaced.
 
 import ./balance { is_balanced, is_deeper_by, is_well_nested, open_at, unclosed }
-import ./captures { Captures, are_nested_as }
+import ./captures { Captures, are_nested_as, take_none_of }
 import ./keywords { Keywords, are_keywords_of, has_keyword, is_keyword }
 import ./matcher { Prefix, Visits, attempt_from }
 import ./mismatch { Furthest, Mismatch }
@@ -17,8 +17,8 @@ pub type Segment =
   | use(Use, Captures, ProofOnly<List<Lexeme>>)  // The list is what it took.
   | mismatch(Mismatch)  // No rule fits at a keyword, and nothing after it was read.
 
-// No keyword is passed over. A use begins with one, and has captures that its rule's template can
-// be given.
+// No keyword is passed over. A use begins with one, its captures are nested as its rule's holes
+// are, and none of them is its hole's separator.
 pub spec fn Segment.suits(self, rules: [Rule]) -> Bool {
   match self {
     :plain(lexeme) => not is_keyword(lexeme, rules)
@@ -26,6 +26,7 @@ pub spec fn Segment.suits(self, rules: [Rule]) -> Bool {
       and is_keyword(first, rules)
       and rules.get(use.rule) is some(rule)
       and are_nested_as(captures, rule.pattern.depths)
+      and take_none_of(captures, rule.pattern.hole_separators())
     :mismatch(_) => true
   }
 }
@@ -142,12 +143,8 @@ fn try_in_turn(
 
   var furthest = Furthest { piece: start }
   for rule in choices {
-    match attempt_from(
-      rules[rule].pattern,
-      pieces,
-      start,
-      edit visits.get_or_insert(rule, Visits()),
-    ) {
+    edit visited = visits.get_or_insert(rule, Visits())
+    match attempt_from(rules[rule].pattern, pieces, start, edit visited) {
       :matched(prefix) => return :matched(rule, prefix)
       :missed(reached) => furthest.merge(reached)
     }
@@ -171,6 +168,7 @@ spec fn Fit.is_from(self, rules: [Rule], pieces: [Piece], start: Int) -> Bool {
       and is_deeper_by(pieces, start, prefix.end, 0)
       and rules.get(index) is some(rule)
       and are_nested_as(prefix.captures, rule.pattern.depths)
+      and take_none_of(prefix.captures, rule.pattern.hole_separators())
     :missed(reached) => start <= reached.piece <= pieces.size
   }
 }
