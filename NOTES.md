@@ -41,5 +41,4 @@ None is open. SPEC.md is a brief, and the owner has settled these.
 - `tokenize` skips an invisible character, such as a byte-order mark or a zero-width space, where it would start a token. Columns count code points, apart from byte-order marks.
 - For `expand_program`, a pattern that begins with a repetition has no keyword, even if it's `$(a)+`. Any kind of token can be a keyword, including an escaped one such as `$$`.
 - The first failure is the first in reading order, with each replacement read in its use's place. So a failure inside one use comes before a mismatch at a later keyword.
-- A template that can't be filled is reported as that, even if it would also pass the limit.
 - The separators that a template writes count toward the limit, and a pair of brackets counts as two.

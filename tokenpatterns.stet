@@ -1,5 +1,5 @@
 // Parses by-example patterns with named holes and nested repetitions, matches them against token
-// trees, and fills templates from what they captured.
+// trees, and fills templates from what they captured, either once or throughout a program.
 
 pub module
 
