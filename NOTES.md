@@ -1,7 +1,11 @@
 # Notes
 
 ## Questions about the spec
-None is open. SPEC.md is a brief, and the owner has settled these.
+One is open.
+
+- **Should captured tokens take their use's position too?** The ticket "Point expanded code at the use that it came from" gives it to "the tokens and brackets that replace a use", which would include them. But SPEC.md and rule 5 say that they keep their own, and the ticket neither names that rule nor has a case that writes a capture. So rule 5 stands: in what `twice(b)` gives, `(`, `+` and `)` are at `twice`, and each `b` is at the `b`.
+
+SPEC.md is a brief, and the owner has settled these.
 
 - **What does a hole match?** Exactly one token or one bracketed group. The package doesn't know the caller's grammar, so it can't tell where an expression ends. A longer value is written `$($value)+`.
 - **Which reading wins when a pattern fits in several ways?** Earlier repetitions choose first, and take as many rounds as they can. But a bare run, `$($x)*` or `$($x)+`, takes as few as it can, or it would swallow the tokens that are meant to end it.
@@ -23,6 +27,8 @@ None is open. SPEC.md is a brief, and the owner has settled these.
 9. Whatever rules my users write, `expand_program` ends, with an error or with a program that has no keyword left in it. I never get a half-expanded program.
 10. An `expand_program` that succeeds wrote no more than its limit.
 11. Tokens and brackets outside every use come out unchanged, in order, with their positions.
+12. Every position in a finished program is one that was in the program that I passed in.
+13. Pointing expanded code at its use changes only positions. The same programs succeed, with the same tokens and brackets in the same order, and they need the same limit.
 
 ## Other rules
 - A pattern may name each hole only once. A template may use a hole many times, or never.
@@ -36,7 +42,8 @@ None is open. SPEC.md is a brief, and the owner has settled these.
 - A `*=` or `+=` after a repetition is its separator if a mark follows, as in `$($x)+=*` or `$($x)+=*= $y`. Where it's split into a mark and an `=`, the `=` has the position of the whole token.
 - Filling fails if a template's `+` repetition gets no rounds, or its `?` gets more than one.
 - "Furthest" goes by reading order, and not by source position. If rules tie, the mismatch lists what each expected.
-- Tokens that come from a template have the template's positions.
+- For `expand`, the tokens, brackets and separators that a template spells out have the template's positions.
+- For `expand_program`, they have the position of their use's keyword, before they're expanded in turn. So mismatches, the limit's failure and chains point into the program, and a chain keeps uses whose positions repeat. A template that can't be filled is reported at its repetition, in the definition.
 - `tokenize` knows double-quoted strings with backslash escapes, and no comments. A symbol is one character as a person sees it, such as a whole emoji or flag, or one of `... .. :: := == != <= >= => -> && || += -= *= /=`.
 - `tokenize` skips an invisible character, such as a byte-order mark or a zero-width space, where it would start a token. Columns count code points, apart from byte-order marks.
 - For `expand_program`, a pattern that begins with a repetition has no keyword, even if it's `$(a)+`. Any kind of token can be a keyword, including an escaped one such as `$$`.
