@@ -160,6 +160,8 @@ pub fn capture(pattern: Pattern, input: [Tree]) -> Captures fails Mismatch {
 // Replaces each use of a rule in the program, and in what replaces it, until no keyword is left. A
 // rule's keyword is the token that its pattern begins with. `limit` is on the tokens and brackets
 // that templates write in the whole call.
+//
+// What a template spells out takes the position of its use's keyword, and captures keep their own.
 pub fn expand_program(choices: [Rule], program: [Tree], limit: Limit = 1_000_000) -> List<Tree>
     fails NoKeyword | UseError {
   claim if succeeds { not keywords.has_keyword(result, choices) }

@@ -34,7 +34,7 @@ pub fn Budget.pay_for(edit self, elements: [Element], captures: Captures, rounds
   claim succeeds
     == (is_even(elements, captures, rounds) and keeps_marks(elements, captures, rounds))
   claim if succeeds {
-    @has_spent(old self, lexemes_due(elements, captures, rounds).size)
+    @has_spent(old self, lexemes_due(elements, captures, rounds, none).size)
   }
 
   for element in elements {
@@ -65,11 +65,14 @@ fn Budget.pay_for_rounds(edit self, repetition: Repetition, captures: Captures, 
       and every round in 0..count { keeps_marks(repetition.body, captures, rounds + [round]) })
 
   claim if succeeds {
-    @has_spent(old self, lexemes_of_rounds(repetition, captures, rounds, count).size)
+    @has_spent(old self, lexemes_of_rounds(repetition, captures, rounds, none, count).size)
   }
 
   for round in 0..round_count(repetition, captures, rounds) {
-    invariant @has_spent(old self, lexemes_of_rounds(repetition, captures, rounds, round).size)
+    invariant @has_spent(
+      old self,
+      lexemes_of_rounds(repetition, captures, rounds, none, round).size,
+    )
 
     if round > 0 and repetition.separator is not none { @spend(1) }
     @pay_for(repetition.body, captures, rounds + [round])

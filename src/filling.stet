@@ -3,7 +3,7 @@
 import ./captures { Capture, Captures }
 import ./parts { all_are_present, has_parts, has_rounds, outer_parts_are_present }
 import ./syntax { Element, Hole, Mark, Repetition }
-import ./trees { Group, Lexeme, Position, Tree, lexemes_of }
+import ./trees { Group, Lexeme, Position, Token, Tree, lexemes_of }
 
 // How many items a capture has, in the round that was being filled.
 pub data Length { name: Text, size: Size }
@@ -27,40 +27,51 @@ FillError is Shown {
   }
 }
 
-// `rounds` says which round each enclosing repetition is in, the outermost first.
-pub fn fill(elements: [Element], captures: Captures, rounds: [Int], edit output: List<Tree>)
-    fails FillError {
+// `rounds` says which round each enclosing repetition is in, the outermost first. If there's a
+// `site`, all that the template spells out takes that position. Captured trees keep their own.
+pub fn fill(
+  elements: [Element],
+  captures: Captures,
+  rounds: [Int],
+  site: Position?,
+  edit output: List<Tree>,
+) fails FillError {
   proved require has_parts(elements, captures, rounds)
   claim succeeds
     == (is_even(elements, captures, rounds) and keeps_marks(elements, captures, rounds))
   claim if succeeds {
-    lexemes_of(output) == lexemes_of(old output) + lexemes_due(elements, captures, rounds)
+    lexemes_of(output) == lexemes_of(old output) + lexemes_due(elements, captures, rounds, site)
   }
 
   for element in elements {
     match element {
-      :literal(token) => output.push(:token(token))
+      :literal(token) => output.push(:token(placed(token, site)))
       :hole(hole) => {
         :one(tree) = current(hole, captures, rounds) else panic("a hole is used deep enough")
         output.push(tree)
       }
       :brackets(inner) => {
         var items = List<Tree>()
-        fill(inner.body, captures, rounds, edit items)
+        fill(inner.body, captures, rounds, site, edit items)
         output.push(:group(Group {
           bracket: inner.bracket,
           items,
-          opened_at: inner.opened_at,
-          closed_at: inner.closed_at,
+          opened_at: site else inner.opened_at,
+          closed_at: site else inner.closed_at,
         }))
       }
-      :repetition(inner) => fill_rounds(inner, captures, rounds, edit output)
+      :repetition(inner) => fill_rounds(inner, captures, rounds, site, edit output)
     }
   }
 }
 
-fn fill_rounds(repetition: Repetition, captures: Captures, rounds: [Int], edit output: List<Tree>)
-    fails FillError {
+fn fill_rounds(
+  repetition: Repetition,
+  captures: Captures,
+  rounds: [Int],
+  site: Position?,
+  edit output: List<Tree>,
+) fails FillError {
   spec count = longest(repetition.body, captures, rounds)
 
   proved require has_rounds(repetition, captures, rounds)
@@ -72,18 +83,23 @@ fn fill_rounds(repetition: Repetition, captures: Captures, rounds: [Int], edit o
 
   claim if succeeds {
     lexemes_of(output)
-      == lexemes_of(old output) + lexemes_of_rounds(repetition, captures, rounds, count)
+      == lexemes_of(old output) + lexemes_of_rounds(repetition, captures, rounds, site, count)
   }
 
   for round in 0..round_count(repetition, captures, rounds) {
     // The output has the rounds so far.
     invariant lexemes_of(output)
-      == lexemes_of(old output) + lexemes_of_rounds(repetition, captures, rounds, round)
+      == lexemes_of(old output) + lexemes_of_rounds(repetition, captures, rounds, site, round)
 
-    if round > 0 and repetition.separator is some(token) { output.push(:token(token)) }
-    fill(repetition.body, captures, rounds + [round], edit output)
+    if round > 0 and repetition.separator is some(token) {
+      output.push(:token(placed(token, site)))
+    }
+
+    fill(repetition.body, captures, rounds + [round], site, edit output)
   }
 }
+
+fn placed(token: Token, site: Position?) -> Token { Token { ..token, at: site else token.at } }
 
 // The part of a hole's capture that belongs to these rounds. Once it's down to one tree, deeper
 // repetitions all get that tree.
@@ -236,23 +252,28 @@ pub spec fn keeps_marks(elements: [Element], captures: Captures, rounds: [Int]) 
 }
 
 // The tokens and brackets that a template calls for, if each repetition goes on to the end of its
-// longest list.
-pub spec fn lexemes_due(elements: [Element], captures: Captures, rounds: [Int]) -> [Lexeme] {
+// longest list. Those that it spells out are at `site`, if there's one.
+pub spec fn lexemes_due(
+  elements: [Element],
+  captures: Captures,
+  rounds: [Int],
+  site: Position?,
+) -> [Lexeme] {
   last = elements.last() else return []
-  before = lexemes_due(elements[..elements.size - 1], captures, rounds)
+  before = lexemes_due(elements[..elements.size - 1], captures, rounds, site)
   match last {
-    :literal(token) => before + [Lexeme.token(token)]
+    :literal(token) => before + [Lexeme.token(Token { ..token, at: site else token.at })]
     :hole(hole) => if part_of(captures, hole.name, rounds) is some(:one(tree)) {
       before + lexemes_of([tree])
     } else {
       before
     }
     :brackets(inner) => before
-      + [Lexeme.open(inner.bracket, inner.opened_at)]
-      + lexemes_due(inner.body, captures, rounds)
-      + [Lexeme.close(inner.bracket, inner.closed_at)]
-    :repetition(inner) =>
-      before + lexemes_of_rounds(inner, captures, rounds, longest(inner.body, captures, rounds))
+      + [Lexeme.open(inner.bracket, site else inner.opened_at)]
+      + lexemes_due(inner.body, captures, rounds, site)
+      + [Lexeme.close(inner.bracket, site else inner.closed_at)]
+    :repetition(inner) => before
+      + lexemes_of_rounds(inner, captures, rounds, site, longest(inner.body, captures, rounds))
   }
 }
 
@@ -261,15 +282,16 @@ pub spec fn lexemes_of_rounds(
   repetition: Repetition,
   captures: Captures,
   rounds: [Int],
+  site: Position?,
   count: Int,
 ) -> [Lexeme] {
   if count <= 0 { return [] }
-  before = lexemes_of_rounds(repetition, captures, rounds, count - 1)
+  before = lexemes_of_rounds(repetition, captures, rounds, site, count - 1)
   separated = if count > 1 and repetition.separator is some(token) {
-    before + [Lexeme.token(token)]
+    before + [Lexeme.token(Token { ..token, at: site else token.at })]
   } else {
     before
   }
 
-  separated + lexemes_due(repetition.body, captures, rounds + [count - 1])
+  separated + lexemes_due(repetition.body, captures, rounds + [count - 1], site)
 }

@@ -95,7 +95,7 @@ pub fn expand(rules: [Rule], program: [Tree], limit: Limit) -> List<Tree>
       :mismatch(mismatch) => fail UseError { problem: :mismatch(mismatch), chain }
       :use(use, captures, _) => {
         chain.push(use)
-        filled = rules[use.rule].fill_within(captures, edit budget) catch error {
+        filled = rules[use.rule].fill_within(captures, use.at, edit budget) catch error {
           fail UseError { problem: :cannot_fill(error), chain }
         }
 

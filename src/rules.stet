@@ -11,7 +11,7 @@ import ./refusal { Refusal }
 import ./lexer { TextError, tokenize }
 import ./syntax { Element, hole_names }
 import ./templates
-import ./trees { Lexeme, Tree, flatten, lexemes_of }
+import ./trees { Lexeme, Position, Tree, flatten, lexemes_of }
 
 pub type Rule { pub readonly pattern: Pattern, template: List<Element> }
   claim templates.is_deep_enough(@template, @pattern.depths, 0)
@@ -71,17 +71,22 @@ pub spec fn Rule.can_fill(self, captures: Captures) -> Bool {
 
 // The tokens and brackets that the template calls for, with every item of every list.
 pub spec fn Rule.lexemes_due(self, captures: Captures) -> [Lexeme] {
-  filling.lexemes_due(@template, captures, [])
+  @lexemes_due_at(captures, none)
 }
 
-internal fn Rule.fill(self, captures: Captures) -> List<Tree> fails FillError {
+internal spec fn Rule.lexemes_due_at(self, captures: Captures, site: Position?) -> [Lexeme] {
+  filling.lexemes_due(@template, captures, [], site)
+}
+
+// What the template spells out is put at `site`, or with none, stays where it was defined.
+internal fn Rule.fill(self, captures: Captures, site: Position?) -> List<Tree> fails FillError {
   proved require are_nested_as(captures, @pattern.depths)
   claim succeeds == @can_fill(captures)
-  claim if succeeds { lexemes_of(result) == @lexemes_due(captures) }
+  claim if succeeds { lexemes_of(result) == @lexemes_due_at(captures, site) }
 
   proof parts.checked_template_has_parts(@template, captures, @pattern.depths)
   var output = List<Tree>()
-  filling.fill(@template, captures, [], edit output)
+  filling.fill(@template, captures, [], site, edit output)
   output
 }
 
@@ -92,13 +97,19 @@ pub spec fn total_written() -> Int {
 
 // Fills the template and takes its size off the budget. If that overdraws it, this builds nothing
 // and returns none.
-internal fn Rule.fill_within(self, captures: Captures, edit budget: Budget) -> List<Tree>?
-    fails FillError {
+internal fn Rule.fill_within(
+  self,
+  captures: Captures,
+  site: Position,
+  edit budget: Budget,
+) -> List<Tree>? fails FillError {
   proved require are_nested_as(captures, @pattern.depths)
   claim succeeds == @can_fill(captures)
   claim if succeeds { budget.has_spent(old budget, @lexemes_due(captures).size) }
   claim if succeeds { (result is none) == budget.is_overdrawn() }
-  claim if succeeds and result is some(output) { lexemes_of(output) == @lexemes_due(captures) }
+  claim if succeeds and result is some(output) {
+    lexemes_of(output) == @lexemes_due_at(captures, site)
+  }
 
   // Nothing is built unless all of it fits.
   claim before Rule.fill {
@@ -108,7 +119,7 @@ internal fn Rule.fill_within(self, captures: Captures, edit budget: Budget) -> L
   proof parts.checked_template_has_parts(@template, captures, @pattern.depths)
   budget.pay_for(@template, captures, [])
   if budget.is_overdrawn() { return none }
-  @fill(captures)
+  @fill(captures, site)
 }
 
 // `rule` is the index of the rule that matched.
@@ -193,7 +204,7 @@ pub fn expand(rules: [Rule], input: [Tree]) -> Expansion fails Mismatch | FillEr
     match attempt(rule.pattern, pieces) {
       :missed(reached) => furthest.merge(reached)
       :matched(captures) => {
-        output = rule.fill(captures)
+        output = rule.fill(captures, site: none)
         return Expansion { rule: index, captures, output }
       }
     }

@@ -52,7 +52,10 @@ fn filled_within(limit: Size, template: Str) -> Text {
   input = tokenize("(p [q]) [1 2 3] []", "input") catch e { return "{e}" }
   :matched(captures) = attempt(rule.pattern, flatten(input)) else return "no match"
   var budget = Budget { left: limit }
-  filled = rule.fill_within(captures, edit budget) catch _ { return "can't be filled" }
+  filled = rule.fill_within(captures, input[0].at(), edit budget) catch _ {
+    return "can't be filled"
+  }
+
   (some(output), some(left)) = (filled, budget.left) else return "too large"
   "{trees.render(output)} leaves {left}"
 }

@@ -33,9 +33,9 @@ fn over_limit(at: Str, outermost: Str? = none) -> Text {
 
 fn run_endless_rules() {
   again = [Rule.parse("again", "[again]")]
-  expect_outcome("endless brackets", again, "go again", over_limit("template:1:2", "input:1:4"))
+  expect_outcome("endless brackets", again, "go again", over_limit("input:1:4", "input:1:4"))
 
-  endless = over_limit("template:1:1", "input:1:1")
+  endless = over_limit("input:1:1", "input:1:1")
   expect_outcome("the longest chain", [Rule.parse("again", "again")], "again", endless)
   expect_outcome("doubling", [Rule.parse("grow $x", "grow ($x $x)")], "grow a", endless)
 

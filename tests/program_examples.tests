@@ -32,7 +32,7 @@ fn failure(program: Str, limit: Limit = 1000) -> UseError {
 
 fn chain_of(error: UseError) -> List<Text> { error.chain.map(use => "{use.rule} at {use.at}") }
 
-test "uses are expanded inside brackets and replacements, and tokens keep their positions" {
+test "uses are expanded inside brackets and replacements, and captures keep their positions" {
   program = tokenize(`print(twice(1)); unless done { let a = 1 + twice(b); let c = all(p, q, r); }`)
   output = expand_program(shorthand(), program)
   expect render(output)
@@ -40,7 +40,7 @@ test "uses are expanded inside brackets and replacements, and tokens keep their 
 
   pieces = flatten(output).filter(piece => piece.text() is "not" | "b" | "r")
   expect pieces.map(piece => "{piece.text()} {piece.at()}")
-    == ["not template:1:4", "b input:1:50", "b input:1:50", "r input:1:72"]
+    == ["not input:1:18", "b input:1:50", "b input:1:50", "r input:1:72"]
 }
 
 test "a dropped capture is never read, and a string isn't a keyword" {
@@ -114,7 +114,7 @@ test "a failure inside a use comes before a mismatch after it" {
 
 test "a use in a replacement can't take tokens from after it" {
   expect outcome("double (1)")
-    == "template:1:1: expected `(` after this, but the input ends (in the use at input:1:1)"
+    == "input:1:1: expected `(` after this, but the input ends (in the use at input:1:1)"
 }
 
 test "the limit is summed over the call, and may be reached exactly" {
@@ -126,18 +126,18 @@ test "the limit is summed over the call, and may be reached exactly" {
 test "output that's later replaced counts toward the limit" {
   expect outcome("all(p, q, r)", 15) == "p && q && r"
   error = failure("all(p, q, r)", 14)
-  expect error.problem is :over_limit(over) and "{over.at}" == "template:1:7" and over.limit == 14
-  expect chain_of(error) == ["3 at input:1:1", "3 at template:1:7", "2 at template:1:7"]
+  expect error.problem is :over_limit(over) and "{over.at}" == "input:1:1" and over.limit == 14
+  expect chain_of(error) == ["3 at input:1:1", "3 at input:1:1", "2 at input:1:1"]
 }
 
 // test/large_programs.stet runs these with the default limit.
 test "rules that never finish stop at the limit" {
   expect outcome_by([Rule.parse("again", "[again]")], "go again")
-    == "template:1:2: expansion writes more than 1000 tokens and brackets "
-      + "(in the use at template:1:2, inside the one at input:1:4)"
+    == "input:1:4: expansion writes more than 1000 tokens and brackets "
+      + "(in the use at input:1:4, inside the one at input:1:4)"
   expect outcome_by([Rule.parse("grow $x", "grow ($x $x)")], "grow a")
-    == "template:1:1: expansion writes more than 1000 tokens and brackets "
-      + "(in the use at template:1:1, inside the one at input:1:1)"
+    == "input:1:1: expansion writes more than 1000 tokens and brackets "
+      + "(in the use at input:1:1, inside the one at input:1:1)"
 }
 
 test "a rule with no keyword fails any program, but can still be used on a whole input" {

@@ -2,8 +2,8 @@
 
 import random { Rng }
 import tokenpatterns {
-  FillError, Group, Mismatch, OverLimit, Refusal, Rule, Token, Tree, Use, UseError, UseProblem,
-  expand, expand_program, tokenize,
+  FillError, Group, Mismatch, OverLimit, Position, Refusal, Rule, Token, Tree, Use, UseError,
+  UseProblem, expand, expand_program, tokenize,
 }
 import ./matching { Level, Misses, expect_furthest, is_endless, readings, weight }
 import ./shapes { Breadth, Palette, Shape, hole_names, random_palette, spell }
@@ -64,9 +64,26 @@ fn Model.replace_use(edit self, trees: [Tree], closer: [Tree], edit output: List
     fail Stop.failed(:over_limit(OverLimit { at, limit: @limit }))
   }
 
-  output += @expanded(expansion.output, [])
+  output += @expanded(pointed_at(at, expansion.output), [])
   _ = @chain.pop()
   used
+}
+
+// Moves all that's from a template, which it tells by the name of its source.
+fn pointed_at(keyword: Position, trees: [Tree]) -> List<Tree> {
+  trees.map(tree => match tree {
+    :token(token) => Tree.token(Token { ..token, at: moved(token.at, keyword) })
+    :group(group) => Tree.group(Group {
+      bracket: group.bracket,
+      items: pointed_at(keyword, group.items),
+      opened_at: moved(group.opened_at, keyword),
+      closed_at: moved(group.closed_at, keyword),
+    })
+  })
+}
+
+fn moved(at: Position, keyword: Position) -> Position {
+  if at.source.value == "template" { keyword } else { at }
 }
 
 fn has_nested_repetition(pattern: [Shape]) -> Bool {
