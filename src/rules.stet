@@ -7,6 +7,7 @@ import ./matcher { attempt }
 import ./mismatch { Furthest, Mismatch }
 import ./parts
 import ./patterns { Expected, Pattern }
+import ./positions { spellings }
 import ./refusal { Refusal }
 import ./lexer { TextError, tokenize }
 import ./syntax { Element, hole_names }
@@ -111,12 +112,19 @@ internal fn Rule.fill_within(
     lexemes_of(output) == @lexemes_due_at(captures, site)
   }
 
+  // The site changes only positions.
+  claim if succeeds and result is some(output) {
+    spellings(lexemes_of(output)) == spellings(@lexemes_due(captures))
+      and lexemes_of(output).size == @lexemes_due(captures).size
+  }
+
   // Nothing is built unless all of it fits.
   claim before Rule.fill {
     @can_fill(captures) and (old budget).left is some(left) and @lexemes_due(captures).size <= left
   }
 
   proof parts.checked_template_has_parts(@template, captures, @pattern.depths)
+  proof positions.site_changes_only_positions(@template, captures, [], site)
   budget.pay_for(@template, captures, [])
   if budget.is_overdrawn() { return none }
   @fill(captures, site)

@@ -3,7 +3,7 @@
 import random { Rng }
 import tokenpatterns {
   FillError, Group, Mismatch, OverLimit, Position, Refusal, Rule, Token, Tree, Use, UseError,
-  UseProblem, expand, expand_program, tokenize,
+  UseProblem, expand, expand_program, render, tokenize,
 }
 import ./matching { Level, Misses, expect_furthest, is_endless, readings, weight }
 import ./shapes { Breadth, Palette, Shape, hole_names, random_palette, spell }
@@ -13,7 +13,13 @@ data Definition { pattern: List<Shape>, rule: Rule }
 // A mismatch has all that was missed at the keyword, and the trees that it began.
 type Stop = missed(Misses, List<Tree>) | failed(UseProblem) | too_slow
 
-data Model { definitions: List<Definition>, limit: Size, written: Int = 0, chain: List<Use> = [] }
+data Model {
+  definitions: List<Definition>,
+  limit: Size,
+  points_at_uses: Bool = true,  // Otherwise, a template's tokens keep their own positions.
+  written: Int = 0,
+  chain: List<Use> = [],
+}
 
 // `closer` stands for the bracket around the trees, if there's one.
 fn Model.expanded(edit self, trees: [Tree], closer: [Tree]) -> List<Tree> fails Stop {
@@ -64,7 +70,8 @@ fn Model.replace_use(edit self, trees: [Tree], closer: [Tree], edit output: List
     fail Stop.failed(:over_limit(OverLimit { at, limit: @limit }))
   }
 
-  output += @expanded(pointed_at(at, expansion.output), [])
+  replacement = if @points_at_uses { pointed_at(at, expansion.output) } else { expansion.output }
+  output += @expanded(replacement, [])
   _ = @chain.pop()
   used
 }
@@ -163,18 +170,51 @@ fn random_program(edit rng: Rng, palette: Palette, patterns: [List<Shape>]) -> T
   program
 }
 
+fn random_case(edit rng: Rng, breadth: Breadth) -> (List<Definition>, List<Tree>) {
+  palette = random_palette(edit rng, breadth)
+  patterns = random_patterns(edit rng, palette)
+  definitions = patterns.map(pattern => Definition {
+    pattern,
+    rule: random_rule(edit rng, palette, pattern, patterns),
+  })
+
+  (definitions, tokenize(random_program(edit rng, palette, patterns)))
+}
+
 test "programs are expanded as by a plain version" (seed: u32) {
   var rng = random.new(seed)
   breadth = each(Breadth.all)
   for _ in 0..20 {
-    palette = random_palette(edit rng, breadth)
-    patterns = random_patterns(edit rng, palette)
-    definitions = patterns.map(pattern => Definition {
-      pattern,
-      rule: random_rule(edit rng, palette, pattern, patterns),
-    })
-
-    program = tokenize(random_program(edit rng, palette, patterns))
+    (definitions, program) = random_case(edit rng, breadth)
     expect_agreement(definitions, program, rng.below(40))
+  }
+}
+
+fn expect_only_positions_change(definitions: List<Definition>, program: [Tree], limit: Size) {
+  rules = definitions.map(one => one.rule)
+  var model = Model { definitions, limit, points_at_uses: false }
+  unmoved = model.expanded(program, []) catch stop {
+    if stop is not :too_slow {
+      expect expand_program(rules, program, limit) fails UseError { .. }
+    }
+
+    return
+  }
+
+  expect render(expand_program(rules, program, model.written)) == render(unmoved)
+  if model.written > 0 {
+    expect expand_program(rules, program, model.written - 1) fails UseError {
+      problem: :over_limit(_),
+      ..,
+    }
+  }
+}
+
+test "pointing code at its uses changes only positions" (seed: u32) {
+  var rng = random.new(seed)
+  breadth = each(Breadth.all)
+  for _ in 0..10 {
+    (definitions, program) = random_case(edit rng, breadth)
+    expect_only_positions_change(definitions, program, rng.below(40))
   }
 }
