@@ -11,6 +11,7 @@ import ./src/lexer
 import ./src/matcher
 import ./src/mismatch
 import ./src/patterns
+import ./src/positions
 import ./src/programs
 import ./src/refusal
 import ./src/rules
@@ -173,6 +174,18 @@ pub fn expand_program(choices: [Rule], program: [Tree], limit: Limit = 1_000_000
     scanning.source_of(segments) == trees.lexemes_of(program)
       and scanning.replaces_only_uses(segments, trees.lexemes_of(result))
       and every segment in segments { segment.suits(choices) }
+  }
+
+  // Every position in the result is one of the program's.
+  claim if succeeds {
+    every lexeme in trees.lexemes_of(result) {
+      any original in trees.lexemes_of(program) { original.at() == lexeme.at() }
+    }
+  }
+
+  // Anything that isn't one of the program's own tokens or brackets is at one of its keywords.
+  claim if succeeds {
+    positions.point_into(trees.lexemes_of(result), trees.lexemes_of(program), choices)
   }
 
   // It fails whenever a rule has no keyword, and otherwise only if the program has one.

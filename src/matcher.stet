@@ -63,6 +63,7 @@ pub fn attempt_from(
   claim if result is :matched(prefix) { start < prefix.end <= pieces.size }
   claim if result is :matched(prefix) { is_deeper_by(pieces, start, prefix.end, 0) }
   claim if result is :matched(prefix) { are_nested_as(prefix.captures, pattern.depths) }
+  claim if result is :matched(prefix) { are_drawn_from(prefix.captures, trees_at(pieces)) }
   claim if result is :matched(prefix) { take_none_of(prefix.captures, pattern.hole_separators()) }
   claim if result is :missed(reached) { start <= reached.piece <= pieces.size }
   claim terminates

@@ -6,6 +6,7 @@ import ./filling { FillError }
 import ./keywords { NoKeyword, first_without_keyword, has_keyword, is_keyword, keywords_of }
 import ./matcher
 import ./mismatch { Mismatch }
+import ./positions { point_into, pointing_is_transitive }
 import ./rules { Rule, total_written }
 import ./scanning { Segment, Use, has_mismatch, plain_lexemes, replaces_only_uses, scan }
 import ./trees { Lexeme, Position, Tree, lexemes_of, nest }
@@ -47,6 +48,7 @@ type Pending { segment: Segment, depth: Size }
 pub fn expand(rules: [Rule], program: [Tree], limit: Limit) -> List<Tree>
     fails NoKeyword | UseError {
   claim if succeeds { not has_keyword(result, rules) }
+  claim if succeeds { point_into(lexemes_of(result), lexemes_of(program), rules) }
   claim if succeeds {
     segments = scan(rules, keywords_of(rules), program)
     not has_mismatch(segments) and replaces_only_uses(segments, lexemes_of(result))
@@ -85,10 +87,18 @@ pub fn expand(rules: [Rule], program: [Tree], limit: Limit) -> List<Tree>
     invariant done + stack.size == outermost.size or outermost.get(done - 1) is some(:use(_, _, _))
     invariant not has_mismatch(outermost[..done]) and replaces_only_uses(outermost[..done], output)
 
+    // All that's written, or is about to be, points into the program.
+    invariant point_into(output, lexemes_of(program), rules)
+    invariant every segment in unread(stack) {
+      point_into(segment.replacement(rules), lexemes_of(program), rules)
+    }
+
     // A replacement either spends some of the budget, or adds nothing to the stack.
     decreases (budget.left else 0, stack.size)
 
     spec done = max(done, outermost.size - stack.size)
+    prove identical(unread(stack + [next]), [next.segment] + unread(stack))
+    prove point_into(next.segment.replacement(rules), lexemes_of(program), rules)
     chain.truncate(next.depth)
     match take next.segment {
       :plain(lexeme) => output.push(lexeme)
@@ -103,11 +113,24 @@ pub fn expand(rules: [Rule], program: [Tree], limit: Limit) -> List<Tree>
           else fail UseError { problem: :over_limit(OverLimit { at: use.at, limit }), chain }
         segments = scan(rules, keywords, replacement)
         proof inserting_keeps_balance(output, plain_lexemes(segments), plain_lexemes(unread(stack)))
+        prove every segment in segments {
+          point_into(segment.replacement(rules), lexemes_of(program), rules)
+        } by {
+          pointing_is_transitive(
+            segment.replacement(rules),
+            lexemes_of(replacement),
+            lexemes_of(program),
+            rules,
+          )
+        }
+
         read_next(edit stack, segments, chain.size)
       }
     }
   }
 
+  prove unread(stack).is_empty()
+  prove output + plain_lexemes(unread(stack)) == output
   nest(output)
 }
 

@@ -1,18 +1,18 @@
 // Rules, which pair a pattern with a template that agrees with it, and their expansion.
 
 import ./budget { Budget }
-import ./captures { Captures, are_nested_as }
+import ./captures { Captures, are_drawn_from, are_nested_as }
 import ./filling { FillError }
 import ./matcher { attempt }
 import ./mismatch { Furthest, Mismatch }
 import ./parts
 import ./patterns { Expected, Pattern }
-import ./positions { spellings }
+import ./positions { are_captured_or_at, spellings }
 import ./refusal { Refusal }
 import ./lexer { TextError, tokenize }
 import ./syntax { Element, hole_names }
 import ./templates
-import ./trees { Lexeme, Position, Tree, flatten, lexemes_of }
+import ./trees { Lexeme, Position, Tree, flatten, lexemes_of, subtrees }
 
 pub type Rule { pub readonly pattern: Pattern, template: List<Element> }
   claim templates.is_deep_enough(@template, @pattern.depths, 0)
@@ -77,6 +77,18 @@ pub spec fn Rule.lexemes_due(self, captures: Captures) -> [Lexeme] {
 
 internal spec fn Rule.lexemes_due_at(self, captures: Captures, site: Position?) -> [Lexeme] {
   filling.lexemes_due(@template, captures, [], site)
+}
+
+internal proof fn replacement_is_captured_or_at_site(
+  rule: Rule,
+  captures: Captures,
+  site: Position,
+  input: [Tree],
+) {
+  require are_drawn_from(captures, subtrees(input))
+  claim are_captured_or_at(rule.lexemes_due_at(captures, site), input, site)
+
+  positions.only_captures_are_elsewhere(rule.template, captures, [], site, input)
 }
 
 // What the template spells out is put at `site`, or with none, stays where it was defined.

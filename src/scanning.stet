@@ -2,12 +2,13 @@
 // tokens from after it, so they can all be found before any is replaced.
 
 import ./balance { is_balanced, is_deeper_by, is_well_nested, open_at, unclosed }
-import ./captures { Captures, are_nested_as, take_none_of }
+import ./captures { Captures, are_drawn_from, are_nested_as, take_none_of }
 import ./keywords { Keywords, are_keywords_of, has_keyword, is_keyword }
 import ./matcher { Prefix, Visits, attempt_from }
 import ./mismatch { Furthest, Mismatch }
-import ./rules { Rule }
-import ./trees { Lexeme, Piece, Position, Tree, flatten, lexemes_of, skips_stay_inside }
+import ./positions { has_keyword_at, point_into }
+import ./rules { Rule, replacement_is_captured_or_at_site }
+import ./trees { Lexeme, Piece, Position, Tree, flatten, lexemes_of, skips_stay_inside, trees_at }
 
 // A rule's index, and the position of the keyword at which it's used.
 pub data Use { rule: Size, at: Position }
@@ -28,6 +29,19 @@ pub spec fn Segment.suits(self, rules: [Rule]) -> Bool {
       and are_nested_as(captures, rule.pattern.depths)
       and take_none_of(captures, rule.pattern.hole_separators())
     :mismatch(_) => true
+  }
+}
+
+// What takes the segment's place, before that's expanded in turn.
+pub spec fn Segment.replacement(self, rules: [Rule]) -> [Lexeme] {
+  opaque
+  match self {
+    :plain(lexeme) => [lexeme]
+    :use(use, captures, _) => {
+      rule = rules.get(use.rule) else return []
+      rule.lexemes_due_at(captures, use.at)
+    }
+    :mismatch(_) => []
   }
 }
 
@@ -68,6 +82,10 @@ type VisitsByRule = Map<Size, Visits>
 pub fn scan(rules: [Rule], keywords: Keywords, trees: [Tree]) -> List<Segment> {
   proved require are_keywords_of(keywords, rules)
   claim every segment in result { segment.suits(rules) }
+  claim every segment in result {
+    point_into(segment.replacement(rules), lexemes_of(trees), rules)
+  }
+
   claim has_mismatch(result) or source_of(result) == lexemes_of(trees)
   claim has_mismatch(result) or is_balanced(plain_lexemes(result))
   claim (every segment in result { segment is :plain(_) }) or has_keyword(trees, rules)
@@ -81,6 +99,10 @@ pub fn scan(rules: [Rule], keywords: Keywords, trees: [Tree]) -> List<Segment> {
   var visits = VisitsByRule()
   while at < pieces.size {
     invariant every segment in segments { segment.suits(rules) }
+    invariant every segment in segments {
+      point_into(segment.replacement(rules), lexemes_of(trees), rules)
+    }
+
     invariant (every segment in segments { segment is :plain(_) }) or has_keyword(trees, rules)
     invariant source_of(segments) == lexemes_of(trees)[..at]
     invariant unclosed(plain_lexemes(segments)) == open_at(lexemes_of(trees), at)
@@ -92,6 +114,13 @@ pub fn scan(rules: [Rule], keywords: Keywords, trees: [Tree]) -> List<Segment> {
       prove is_keyword(lexemes_of(trees)[at], rules)
       match first_fit(rules, choices, pieces, at, edit visits) {
         :matched(rule, prefix) => {
+          proof replacement_is_captured_or_at_site(rules[rule], prefix.captures, token.at, trees)
+          prove has_keyword_at(lexemes_of(trees), token.at, rules)
+          prove point_into(
+            rules[rule].lexemes_due_at(prefix.captures, token.at),
+            lexemes_of(trees),
+            rules,
+          )
           spec taken = lexemes_of(trees)[at..prefix.end]
           at = prefix.end
           segments.push(:use(Use { rule, at: token.at }, prefix.captures, proof_only(taken)))
@@ -102,6 +131,7 @@ pub fn scan(rules: [Rule], keywords: Keywords, trees: [Tree]) -> List<Segment> {
         }
       }
     } else {
+      prove point_into([lexemes_of(trees)[at]], lexemes_of(trees), rules)
       segments.push(:plain(pieces[at].lexeme()))
       at += 1
     }
@@ -168,6 +198,7 @@ spec fn Fit.is_from(self, rules: [Rule], pieces: [Piece], start: Int) -> Bool {
       and is_deeper_by(pieces, start, prefix.end, 0)
       and rules.get(index) is some(rule)
       and are_nested_as(prefix.captures, rule.pattern.depths)
+      and are_drawn_from(prefix.captures, trees_at(pieces))
       and take_none_of(prefix.captures, rule.pattern.hole_separators())
     :missed(reached) => start <= reached.piece <= pieces.size
   }
