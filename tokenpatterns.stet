@@ -88,7 +88,7 @@ pub fn expand(choices: [Rule], input: [Tree]) -> Expansion fails Mismatch | Fill
   }
 
   claim if succeeds {
-    captures.take_none_of(result.captures, choices[result.rule].pattern.hole_separators())
+    captures.take_none_of(result.captures, choices[result.rule].pattern.hole_delimiters())
   }
 
   // Lists that were repeated together had equal lengths. The output has just the tokens and
@@ -143,7 +143,7 @@ pub fn capture(pattern: Pattern, input: [Tree]) -> Captures fails Mismatch {
   claim if succeeds { captures.are_drawn_from(result, trees.subtrees(input)) }
 
   // No hole takes the separator of a list that it's in, unless there are brackets between them.
-  claim if succeeds { captures.take_none_of(result, pattern.hole_separators()) }
+  claim if succeeds { captures.take_none_of(result, pattern.hole_delimiters()) }
 
   // A mismatch shows the token or bracket that's at its index. That it's the furthest is only
   // tested.

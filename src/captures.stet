@@ -35,10 +35,10 @@ pub spec fn Capture.is_drawn_from(self, trees: [Tree]) -> Bool {
 }
 
 // None of its trees is a bare token with the kind and text of one of these.
-pub spec fn Capture.avoids(self, separators: [Token]) -> Bool {
+pub spec fn Capture.avoids(self, delimiters: [Token]) -> Bool {
   match self {
-    :one(tree) => if tree is :token(token) { not is_among(token, separators) }
-    :many(items) => every item in items { item.avoids(separators) }
+    :one(tree) => if tree is :token(token) { not is_among(token, delimiters) }
+    :many(items) => every item in items { item.avoids(delimiters) }
   }
 }
 
@@ -53,8 +53,8 @@ pub spec fn are_drawn_from(captures: Captures, trees: [Tree]) -> Bool {
   every _, captured in captures { captured.is_drawn_from(trees) }
 }
 
-// `separators` has a list for each hole, in order, and the hole has taken none of them.
-pub spec fn take_none_of(captures: Captures, separators: [[Token]]) -> Bool {
-  captures.size == separators.size
-    and every hole in 0..captures.size { captures.values()[hole].avoids(separators[hole]) }
+// `delimiters` has a list for each hole, in order, and the hole has taken none of them.
+pub spec fn take_none_of(captures: Captures, delimiters: [[Token]]) -> Bool {
+  captures.size == delimiters.size
+    and every hole in 0..captures.size { captures.values()[hole].avoids(delimiters[hole]) }
 }

@@ -33,7 +33,7 @@ pub fn attempt(pattern: Pattern, pieces: [Piece]) -> Attempt {
   proved require skips_stay_inside(pieces), is_well_nested(pieces)
   claim if result is :matched(captures) { are_nested_as(captures, pattern.depths) }
   claim if result is :matched(captures) { are_drawn_from(captures, trees_at(pieces)) }
-  claim if result is :matched(captures) { take_none_of(captures, pattern.hole_separators()) }
+  claim if result is :matched(captures) { take_none_of(captures, pattern.hole_delimiters()) }
   claim if result is :missed(reached) { reached.piece <= pieces.size }
   claim terminates
 
@@ -64,7 +64,7 @@ pub fn attempt_from(
   claim if result is :matched(prefix) { is_deeper_by(pieces, start, prefix.end, 0) }
   claim if result is :matched(prefix) { are_nested_as(prefix.captures, pattern.depths) }
   claim if result is :matched(prefix) { are_drawn_from(prefix.captures, trees_at(pieces)) }
-  claim if result is :matched(prefix) { take_none_of(prefix.captures, pattern.hole_separators()) }
+  claim if result is :matched(prefix) { take_none_of(prefix.captures, pattern.hole_delimiters()) }
   claim if result is :missed(reached) { start <= reached.piece <= pieces.size }
   claim terminates
 
@@ -162,7 +162,7 @@ fn search(
         none
       }
       :capture(hole) => if pieces.get(step.piece) is some(:token(token))
-          and pattern.separators[hole].has(token) {
+          and pattern.delimiters[hole].has(token) {
         furthest.note(step.piece, :tree_other_than(token.kind, token.text))
         none
       } else if piece_after(:any_tree, pieces, step.piece) is some(piece) {
@@ -243,7 +243,7 @@ fn collect(pattern: Pattern, pieces: [Piece], trail: [Step]) -> Captures {
   proved require is_whole_trail(pattern, pieces, trail)
   claim are_nested_as(result, pattern.depths)
   claim are_drawn_from(result, trees_at(pieces))
-  claim take_none_of(result, pattern.hole_separators())
+  claim take_none_of(result, pattern.hole_delimiters())
   claim never panics
 
   // Each hole has a stack of unfinished lists: one for each repetition that it's in at the moment,
@@ -260,7 +260,7 @@ fn collect(pattern: Pattern, pieces: [Piece], trail: [Step]) -> Captures {
       is_stack_of(stack, pattern.depths.values()[hole], trees_at(pieces))
     }
 
-    invariant every hole, stack in stacks { stack_avoids(stack, pattern.separators[hole].tokens) }
+    invariant every hole, stack in stacks { stack_avoids(stack, pattern.delimiters[hole].tokens) }
 
     prove keeps_scope(pattern.program, pattern.scopes, pattern.depths.values(), step.instruction)
     match pattern.program[step.instruction] {
@@ -289,7 +289,7 @@ fn collect(pattern: Pattern, pieces: [Piece], trail: [Step]) -> Captures {
     invariant captures.keys() == pattern.depths.keys()[..hole]
     invariant every earlier in 0..hole {
       captures.values()[earlier].has_depth(pattern.depths.values()[earlier])
-        and captures.values()[earlier].avoids(pattern.separators[earlier].tokens)
+        and captures.values()[earlier].avoids(pattern.delimiters[earlier].tokens)
     }
 
     invariant are_drawn_from(captures, trees_at(pieces))
@@ -339,12 +339,12 @@ spec fn is_trail(pattern: Pattern, trail: [Step]) -> Bool {
   }
 }
 
-// If the step captures, there's a tree at its piece, which isn't one of the hole's separators.
+// If the step captures, there's a tree at its piece, which isn't one of the hole's delimiters.
 spec fn captures_a_tree(pattern: Pattern, pieces: [Piece], step: Step) -> Bool {
   if pattern.program.get(step.instruction) is some(:capture(hole)) {
     match pieces.get(step.piece) {
       some(:token(token)) =>
-        pattern.separators.get(hole) is some(separators) and not is_among(token, separators.tokens)
+        pattern.delimiters.get(hole) is some(delimiters) and not is_among(token, delimiters.tokens)
       some(:open(_, _)) => true
       some(:close(_)) | none => false
     }
@@ -369,9 +369,9 @@ spec fn is_stack_of(stack: [List<Capture>], depth: Int, trees: [Tree]) -> Bool {
   }
 }
 
-spec fn stack_avoids(stack: [List<Capture>], separators: [Token]) -> Bool {
+spec fn stack_avoids(stack: [List<Capture>], delimiters: [Token]) -> Bool {
   every items in stack {
-    every item in items { item.avoids(separators) }
+    every item in items { item.avoids(delimiters) }
   }
 }
 

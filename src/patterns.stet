@@ -1,8 +1,8 @@
 // Checks a pattern, and compiles it into instructions for the matcher.
 
 import ./refusal { Refusal, max_nesting }
-import ./separators { Separators }
-import ./syntax { Element, Mark, Repetition, element_count, height, hole_names, hole_separators }
+import ./delimiters { Delimiters }
+import ./syntax { Element, Mark, Repetition, element_count, height, hole_names, hole_delimiters }
 import ./trees { Bracket, Kind, Token, Tree }
 import ./well_formed { Scope, Span, keeps_scope, loops_by_forks }
 
@@ -10,12 +10,12 @@ pub type Pattern {
   // How many repetitions each hole is inside. A hole's number is its place in this map.
   pub readonly depths: Map<Text, Size>,
   // What each hole may not take, by its number.
-  internal readonly separators: List<Separators>,
+  internal readonly delimiters: List<Delimiters>,
   internal readonly program: List<Instruction>,
   internal readonly fork_count: Size,
   internal readonly scopes: ProofOnly<List<Scope>>,
 }
-  claim @separators.size == @depths.size
+  claim @delimiters.size == @depths.size
   claim @scopes.size == @program.size + 1
   claim @scopes.first() == Scope {} and @scopes.last() == Scope { finished: @depths.size }
   claim every at in 0..@program.size { keeps_scope(@program, @scopes, @depths.values(), at) }
@@ -24,7 +24,7 @@ pub type Pattern {
 // A pattern that's partly compiled.
 type Compiler {
   depths: Map<Text, Size> = Map(),
-  separators: List<Separators> = [],
+  delimiters: List<Delimiters> = [],
   program: List<Instruction> = [],
   fork_count: Size = 0,
   scopes: ProofOnly<List<Scope>> = proof_only([Scope {}]),
@@ -41,7 +41,7 @@ pub type Expected =
 
 pub type Instruction =
   | require_next(Expected)
-  | capture(Size)  // Gives the next tree to this hole, unless it's one of the hole's separators.
+  | capture(Size)  // Gives the next tree to this hole, unless it's one of the hole's delimiters.
   | enter(Holes)
   | leave(Holes, Mark)
   | fork(Fork)
@@ -57,7 +57,7 @@ pub fn Pattern.new(trees: [Tree]) -> Pattern fails Refusal {
   claim if succeeds { has_depths(syntax.parse(trees), result.depths, 0) }
   claim if succeeds { result.depths.keys() == hole_names(syntax.parse(trees)) }
   claim if succeeds {
-    result.hole_separators() == hole_separators(syntax.parse(trees), [])
+    result.hole_delimiters() == hole_delimiters(syntax.parse(trees), [])
   }
 
   claim if succeeds {
@@ -68,10 +68,10 @@ pub fn Pattern.new(trees: [Tree]) -> Pattern fails Refusal {
   claim never panics except ["deep recursion"]
 
   var compiler = Compiler {}
-  compiler.compile(syntax.parse(trees), 0, Separators())
+  compiler.compile(syntax.parse(trees), 0, Delimiters())
   compiler.emit(:require_next(:end_of_input))
-  Compiler { depths, separators, program, fork_count, scopes } = take compiler
-  Pattern { depths, separators, program, fork_count, scopes }
+  Compiler { depths, delimiters, program, fork_count, scopes } = take compiler
+  Pattern { depths, delimiters, program, fork_count, scopes }
 }
 
 // The kind and text of the token that the pattern begins with, if it spells one out.
@@ -79,8 +79,8 @@ internal fn Pattern.keyword(self) -> (Kind, Text)? {
   if @program.first() is some(:require_next(:token(kind, text))) { (kind, text) } else { none }
 }
 
-// `around` has the separators of the lists that the elements are in, back to the nearest brackets.
-fn Compiler.compile(edit self, elements: [Element], depth: Size, around: Separators) fails Refusal {
+// `around` has the delimiters of the lists that the elements are in, back to the nearest brackets.
+fn Compiler.compile(edit self, elements: [Element], depth: Size, around: Delimiters) fails Refusal {
   proved require @is_ready_for(hole_names(elements).size, depth)
   proved require depth + height(elements) <= max_nesting
   claim if succeeds { has_depths(elements, @depths, depth) }
@@ -89,7 +89,7 @@ fn Compiler.compile(edit self, elements: [Element], depth: Size, around: Separat
   }
 
   claim if succeeds {
-    tokens_of(@separators) == tokens_of(old @separators) + hole_separators(elements, around.tokens)
+    tokens_of(@delimiters) == tokens_of(old @delimiters) + hole_delimiters(elements, around.tokens)
   }
 
   claim if succeeds { @extends(old self, depth) }
@@ -99,8 +99,8 @@ fn Compiler.compile(edit self, elements: [Element], depth: Size, around: Separat
 
   for index, element in elements {
     invariant @depths.keys() == (old @depths).keys() + hole_names(elements[..index])
-    invariant tokens_of(@separators)
-      == tokens_of(old @separators) + hole_separators(elements[..index], around.tokens)
+    invariant tokens_of(@delimiters)
+      == tokens_of(old @delimiters) + hole_delimiters(elements[..index], around.tokens)
     invariant @extends(old self, depth)
 
     spec before = @depths
@@ -114,11 +114,11 @@ fn Compiler.compile(edit self, elements: [Element], depth: Size, around: Separat
 
         @emit(:capture(@depths.size))
         @depths[hole.name] = depth
-        @separators.push(around)
+        @delimiters.push(around)
       }
       :brackets(inner) => {
         @emit(:require_next(:open(inner.bracket)))
-        @compile(inner.body, depth, Separators())
+        @compile(inner.body, depth, Delimiters())
         @emit(:require_next(:close(inner.bracket)))
       }
       :repetition(inner) => @compile_repetition(inner, depth, around)
@@ -137,7 +137,7 @@ fn Compiler.compile(edit self, elements: [Element], depth: Size, around: Separat
 //   again: the separator, if any
 //          jump to body
 //   exit:  leave
-fn Compiler.compile_repetition(edit self, repetition: Repetition, depth: Size, around: Separators)
+fn Compiler.compile_repetition(edit self, repetition: Repetition, depth: Size, around: Delimiters)
     fails Refusal {
   proved require @is_ready_for(hole_names(repetition.body).size, depth)
   proved require depth + height(repetition.body) < max_nesting
@@ -147,9 +147,9 @@ fn Compiler.compile_repetition(edit self, repetition: Repetition, depth: Size, a
   }
 
   claim if succeeds {
-    tokens_of(@separators)
-      == tokens_of(old @separators)
-        + hole_separators(repetition.body, repetition.separators_inside(around.tokens))
+    tokens_of(@delimiters)
+      == tokens_of(old @delimiters)
+        + hole_delimiters(repetition.body, repetition.delimiters_inside(around.tokens))
   }
 
   claim if succeeds { @extends(old self, depth) }
@@ -247,9 +247,9 @@ pub spec fn has_depths(elements: [Element], depths: Map<Text, Size>, level: Int)
 }
 
 // What each hole may not take, in the order that the holes are written.
-pub spec fn Pattern.hole_separators(self) -> [[Token]] { tokens_of(@separators) }
+pub spec fn Pattern.hole_delimiters(self) -> [[Token]] { tokens_of(@delimiters) }
 
-spec fn tokens_of(separators: [Separators]) -> [[Token]] { separators.map(one => one.tokens[..]) }
+spec fn tokens_of(delimiters: [Delimiters]) -> [[Token]] { delimiters.map(one => one.tokens[..]) }
 
 // The scope of the next instruction.
 spec fn Compiler.scope(self) -> Scope { @scopes.last() else Scope {} }

@@ -25,7 +25,7 @@ pub fn Rule.new(pattern: [Tree], template: [Tree]) -> Rule fails Refusal {
   }
 
   claim if succeeds {
-    result.pattern.hole_separators() == syntax.hole_separators(syntax.parse(pattern), [])
+    result.pattern.hole_delimiters() == syntax.hole_delimiters(syntax.parse(pattern), [])
   }
 
   claim if succeeds { result.template == syntax.parse(template) }

@@ -19,7 +19,7 @@ pub type Segment =
   | mismatch(Mismatch)  // No rule fits at a keyword, and nothing after it was read.
 
 // No keyword is passed over. A use begins with one, its captures are nested as its rule's holes
-// are, and none of them is its hole's separator.
+// are, and none of them is a delimiter of its hole.
 pub spec fn Segment.suits(self, rules: [Rule]) -> Bool {
   match self {
     :plain(lexeme) => not is_keyword(lexeme, rules)
@@ -27,7 +27,7 @@ pub spec fn Segment.suits(self, rules: [Rule]) -> Bool {
       and is_keyword(first, rules)
       and rules.get(use.rule) is some(rule)
       and are_nested_as(captures, rule.pattern.depths)
-      and take_none_of(captures, rule.pattern.hole_separators())
+      and take_none_of(captures, rule.pattern.hole_delimiters())
     :mismatch(_) => true
   }
 }
@@ -199,7 +199,7 @@ spec fn Fit.is_from(self, rules: [Rule], pieces: [Piece], start: Int) -> Bool {
       and rules.get(index) is some(rule)
       and are_nested_as(prefix.captures, rule.pattern.depths)
       and are_drawn_from(prefix.captures, trees_at(pieces))
-      and take_none_of(prefix.captures, rule.pattern.hole_separators())
+      and take_none_of(prefix.captures, rule.pattern.hole_delimiters())
     :missed(reached) => start <= reached.piece <= pieces.size
   }
 }

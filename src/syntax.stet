@@ -34,22 +34,22 @@ pub spec fn hole_names(elements: [Element]) -> [Text] {
   }
 }
 
-// For each hole in that order, the separators of the repetitions around it, back to the nearest
+// For each hole in that order, the delimiters of the repetitions around it, back to the nearest
 // brackets. `around` has those that the elements themselves are inside.
-pub spec fn hole_separators(elements: [Element], around: [Token]) -> [[Token]] {
+pub spec fn hole_delimiters(elements: [Element], around: [Token]) -> [[Token]] {
   claim result.size == hole_names(elements).size
 
   last = elements.last() else return []
-  before = hole_separators(elements[..elements.size - 1], around)
+  before = hole_delimiters(elements[..elements.size - 1], around)
   match last {
     :literal(_) => before
     :hole(_) => before + [around]
-    :brackets(inner) => before + hole_separators(inner.body, [])
-    :repetition(inner) => before + hole_separators(inner.body, inner.separators_inside(around))
+    :brackets(inner) => before + hole_delimiters(inner.body, [])
+    :repetition(inner) => before + hole_delimiters(inner.body, inner.delimiters_inside(around))
   }
 }
 
-pub spec fn Repetition.separators_inside(self, around: [Token]) -> [Token] {
+pub spec fn Repetition.delimiters_inside(self, around: [Token]) -> [Token] {
   if @separator is some(token) { around + [token] } else { around }
 }
 

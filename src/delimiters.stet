@@ -1,0 +1,45 @@
+// The tokens that a hole may not take, which are the separators of the lists that it's in.
+
+import ./trees { Token, is_among }
+
+// A pattern may have many holes inside many lists. So holes share one list of delimiters, which
+// shares its tokens with the others, and is sorted so that a hole needn't look through all of it.
+pub type Delimiters {
+  sorted: Frozen<List<Frozen<Token>>> = Frozen.of([]),
+  // The same tokens, in the order that they were added.
+  pub readonly tokens: ProofOnly<List<Token>> = proof_only([]),
+}
+  claim every token: Token {
+    @tokens.has(token) == any kept in @sorted { kept.value == token }
+  }
+  claim every j in 0..@sorted.size {
+    every i in 0..j { not comes_before(@sorted[j].value, @sorted[i].value) }
+  }
+
+pub fn Delimiters.new() -> Delimiters { Delimiters {} }
+
+// Returns these and one more.
+pub fn Delimiters.including(self, delimiter: Token) -> Delimiters {
+  claim result.tokens == @tokens + [delimiter]
+
+  var sorted = copy @sorted.value
+  sorted.insert(@place_for(delimiter), Frozen.of(delimiter))
+  Delimiters { sorted: Frozen.of(sorted), tokens: proof_only(@tokens + [delimiter]) }
+}
+
+// Whether one of them has the token's kind and text.
+pub fn Delimiters.has(self, token: Token) -> Bool {
+  claim result == is_among(token, @tokens)
+
+  @sorted.get(@place_for(token)) is some(delimiter)
+    and delimiter.kind == token.kind
+    and delimiter.text == token.text
+}
+
+fn Delimiters.place_for(self, token: Token) -> Size {
+  @sorted.partition_point(delimiter => comes_before(delimiter.value, token))
+}
+
+fn comes_before(a: Token, b: Token) -> Bool {
+  if a.kind == b.kind { a.text < b.text } else { Int(a.kind) < Int(b.kind) }
+}
