@@ -19,7 +19,7 @@ fn shorthand() -> List<Rule> {
 }
 
 // The finished program, or else the failure.
-fn outcome_by(rules: [Rule], program: Str, limit: Limit = 1000) -> Text {
+pub fn outcome_by(rules: [Rule], program: Str, limit: Limit = 1000) -> Text {
   render(expand_program(rules, tokenize(program), limit)) catch e { "{e}" }
 }
 
