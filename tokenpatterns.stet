@@ -142,7 +142,8 @@ pub fn capture(pattern: Pattern, input: [Tree]) -> Captures fails Mismatch {
   claim if succeeds { captures.are_nested_as(result, pattern.depths) }
   claim if succeeds { captures.are_drawn_from(result, trees.subtrees(input)) }
 
-  // No hole takes the separator of a list that it's in, unless there are brackets between them.
+  // No hole takes the separator or the closing token of a repetition that it's in, unless there are
+  // brackets between them.
   claim if succeeds { captures.take_none_of(result, pattern.hole_delimiters()) }
 
   // A mismatch shows the token or bracket that's at its index. That it's the furthest is only

@@ -2,7 +2,9 @@
 
 import ./refusal { Refusal, max_nesting }
 import ./delimiters { Delimiters }
-import ./syntax { Element, Mark, Repetition, element_count, height, hole_names, hole_delimiters }
+import ./syntax {
+  Element, Mark, Repetition, element_count, height, hole_names, hole_delimiters, listed,
+}
 import ./trees { Bracket, Kind, Token, Tree }
 import ./well_formed { Scope, Span, keeps_scope, loops_by_forks }
 
@@ -57,7 +59,7 @@ pub fn Pattern.new(trees: [Tree]) -> Pattern fails Refusal {
   claim if succeeds { has_depths(syntax.parse(trees), result.depths, 0) }
   claim if succeeds { result.depths.keys() == hole_names(syntax.parse(trees)) }
   claim if succeeds {
-    result.hole_delimiters() == hole_delimiters(syntax.parse(trees), [])
+    result.hole_delimiters() == hole_delimiters(syntax.parse(trees), [], none)
   }
 
   claim if succeeds {
@@ -89,7 +91,8 @@ fn Compiler.compile(edit self, elements: [Element], depth: Size, around: Delimit
   }
 
   claim if succeeds {
-    tokens_of(@delimiters) == tokens_of(old @delimiters) + hole_delimiters(elements, around.tokens)
+    tokens_of(@delimiters)
+      == tokens_of(old @delimiters) + hole_delimiters(elements, around.tokens, none)
   }
 
   claim if succeeds { @extends(old self, depth) }
@@ -100,7 +103,7 @@ fn Compiler.compile(edit self, elements: [Element], depth: Size, around: Delimit
   for index, element in elements {
     invariant @depths.keys() == (old @depths).keys() + hole_names(elements[..index])
     invariant tokens_of(@delimiters)
-      == tokens_of(old @delimiters) + hole_delimiters(elements[..index], around.tokens)
+      == tokens_of(old @delimiters) + hole_delimiters(elements[..index], around.tokens, none)
     invariant @extends(old self, depth)
 
     spec before = @depths
@@ -149,7 +152,7 @@ fn Compiler.compile_repetition(edit self, repetition: Repetition, depth: Size, a
   claim if succeeds {
     tokens_of(@delimiters)
       == tokens_of(old @delimiters)
-        + hole_delimiters(repetition.body, repetition.delimiters_inside(around.tokens))
+        + hole_delimiters(repetition.body, around.tokens + listed(repetition.separator), none)
   }
 
   claim if succeeds { @extends(old self, depth) }

@@ -25,7 +25,7 @@ pub fn Rule.new(pattern: [Tree], template: [Tree]) -> Rule fails Refusal {
   }
 
   claim if succeeds {
-    result.pattern.hole_delimiters() == syntax.hole_delimiters(syntax.parse(pattern), [])
+    result.pattern.hole_delimiters() == syntax.hole_delimiters(syntax.parse(pattern), [], none)
   }
 
   claim if succeeds { result.template == syntax.parse(template) }

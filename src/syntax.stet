@@ -34,23 +34,26 @@ pub spec fn hole_names(elements: [Element]) -> [Text] {
   }
 }
 
-// For each hole in that order, the delimiters of the repetitions around it, back to the nearest
-// brackets. `around` has those that the elements themselves are inside.
-pub spec fn hole_delimiters(elements: [Element], around: [Token]) -> [[Token]] {
+// For each hole in that order, the separators and closing tokens of the repetitions around it, back
+// to the nearest brackets. `around` has those that the elements themselves are inside, and `next`
+// is the first token that's spelled out after the elements, at their level.
+pub spec fn hole_delimiters(elements: [Element], around: [Token], next: Token?) -> [[Token]] {
   claim result.size == hole_names(elements).size
 
   last = elements.last() else return []
-  before = hole_delimiters(elements[..elements.size - 1], around)
+  from_last: Token? = if last is :literal(token) { token } else { next }
+  before = hole_delimiters(elements[..elements.size - 1], around, from_last)
   match last {
     :literal(_) => before
     :hole(_) => before + [around]
-    :brackets(inner) => before + hole_delimiters(inner.body, [])
-    :repetition(inner) => before + hole_delimiters(inner.body, inner.delimiters_inside(around))
+    :brackets(inner) => before + hole_delimiters(inner.body, [], none)
+    :repetition(inner) =>
+      before + hole_delimiters(inner.body, around + listed(next) + listed(inner.separator), none)
   }
 }
 
-pub spec fn Repetition.delimiters_inside(self, around: [Token]) -> [Token] {
-  if @separator is some(token) { around + [token] } else { around }
+pub spec fn listed(token: Token?) -> [Token] {
+  if token is some(one) { [one] } else { [] }
 }
 
 // How many elements there are, with those inside brackets and repetitions.

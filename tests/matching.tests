@@ -5,14 +5,17 @@ import tokenpatterns {
   Capture, Captures, Expected, Mismatch, Pattern, Position, Refusal, Rule, Tree, capture, expand,
   render, tokenize,
 }
-import ./shapes { Breadth, Palette, Repeat, Shape, hole_names, kinds, random_palette, spell }
+import ./shapes {
+  Breadth, Palette, Repeat, Shape, first_token, hole_names, kinds, random_palette, spell,
+}
 
 // A way to read the first `used` trees.
 pub data Reading { used: Int, captures: Captures = Map() }
 
 // The trees of one group, and how many tokens and brackets of the whole input come before them.
-// `separators` are those of the repetitions that have been entered since the group began.
-pub data Level { trees: [Tree], base: Int, separators: List<Text> = [] }
+// `delimiters` are the separators and closing tokens of the repetitions that have been entered
+// since the group began.
+pub data Level { trees: [Tree], base: Int, delimiters: List<Text> = [] }
 
 pub type Misses = List<(Int, Expected)>
 
@@ -26,8 +29,12 @@ fn Level.index(self, at: Int) -> Int { @base + weight(@trees[..at]) }
 // place only the first can win, and keeping the others would take gigabytes on some patterns.
 pub fn readings(shapes: [Shape], level: Level, at: Int, edit misses: Misses) -> List<Reading> {
   if shapes.is_empty() { return [Reading { used: at }] }
-  var all = List<Reading>()
-  for head in readings_of_one(shapes[0], level, at, edit misses) {
+  var all = List<Reading>(), closed = level
+  if shapes[0] is :repeat(_) and first_token(shapes[1..]) is some(text) {
+    closed.delimiters.push(text)
+  }
+
+  for head in readings_of_one(shapes[0], closed, at, edit misses) {
     for tail in readings(shapes[1..], level, head.used, edit misses) {
       if all.any(earlier => earlier.used == tail.used) { continue }
       var captures = copy head.captures
@@ -46,7 +53,7 @@ fn readings_of_one(shape: Shape, level: Level, at: Int, edit misses: Misses) -> 
       if next is some(:token(token)) and token.text == text { return [Reading { used: at + 1 }] }
       :token(kinds[text], text)
     }
-    :hole(_) if next is some(:token(token)) and level.separators.has(token.text) =>
+    :hole(_) if next is some(:token(token)) and level.delimiters.has(token.text) =>
       :tree_other_than(token.kind, token.text)
     :hole(name) => {
       if next is some(tree) {
@@ -68,7 +75,7 @@ fn readings_of_one(shape: Shape, level: Level, at: Int, edit misses: Misses) -> 
     }
     :repeat(repeat) => {
       var inside = level
-      if repeat.separator is some(text) { inside.separators.push(text) }
+      if repeat.separator is some(text) { inside.delimiters.push(text) }
       all = more_rounds(repeat, [], inside, at, edit misses)
       return all.map(reading => {
         if reading.used == at and repeat.mark != "+" { gather(repeat, [], at) } else { reading }

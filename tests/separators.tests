@@ -4,7 +4,7 @@ import random
 import tokenpatterns {
   Capture, Captures, Kind, Mismatch, Pattern, Refusal, Rule, Token, capture, expand, tokenize,
 }
-import ./shapes { Breadth, Shape, random_palette, spell }
+import ./shapes { Breadth, Shape, first_token, random_palette, spell }
 
 const table_pattern: Str = `table $name { $($key = $($value)+),* }`
 
@@ -136,20 +136,21 @@ fn exposed_holes(shapes: [Shape]) -> List<Text> {
   })
 }
 
-fn expect_no_separator_taken(shapes: [Shape], captures: Captures) {
-  for shape in shapes {
-    if shape is :group(_, body) { expect_no_separator_taken(body, captures) }
+fn expect_no_delimiter_taken(shapes: [Shape], captures: Captures) {
+  for index, shape in shapes {
+    if shape is :group(_, body) { expect_no_delimiter_taken(body, captures) }
     if shape is :repeat(repeat) {
-      expect_no_separator_taken(repeat.body, captures)
-      separator = repeat.separator else continue
+      expect_no_delimiter_taken(repeat.body, captures)
+      closer = first_token(shapes[index + 1..])
       for name in exposed_holes(repeat.body) {
-        expect not has_bare_token(captures[name], separator)
+        if repeat.separator is some(text) { expect not has_bare_token(captures[name], text) }
+        if closer is some(text) { expect not has_bare_token(captures[name], text) }
       }
     }
   }
 }
 
-test "no hole of any pattern captures the separator of a list that it's in" (seed: u32) {
+test "no hole captures the separator or closing token of a repetition that it's in" (seed: u32) {
   var rng = random.new(seed)
   breadth = each(Breadth.all)
   for _ in 0..20 {
@@ -162,6 +163,6 @@ test "no hole of any pattern captures the separator of a list that it's in" (see
 
     input = tokenize(palette.random_input(edit rng, shapes))
     captures = capture(pattern, input) catch Mismatch(_) { continue }
-    expect_no_separator_taken(shapes, captures)
+    expect_no_delimiter_taken(shapes, captures)
   }
 }

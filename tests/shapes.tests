@@ -57,7 +57,7 @@ pub fn random_palette(edit rng: Rng, breadth: Breadth) -> Palette {
   }
 }
 
-fn pick<T: Copy + Owned>(edit rng: Rng, choices: [T]) -> T { choices[rng.below(choices.size)] }
+pub fn pick<T: Copy + Owned>(edit rng: Rng, choices: [T]) -> T { choices[rng.below(choices.size)] }
 
 // The holes are named h0, h1 and so on, and `holes` counts them.
 pub fn Palette.random_shapes(self, edit rng: Rng, levels: Int, edit holes: Int) -> List<Shape> {
@@ -138,4 +138,13 @@ pub fn hole_names(shapes: [Shape]) -> List<Text> {
     :group(_, body) => hole_names(body)
     :repeat(repeat) => hole_names(repeat.body)
   })
+}
+
+// The first token that's spelled out at the shapes' own level.
+pub fn first_token(shapes: [Shape]) -> Text? {
+  for shape in shapes {
+    if shape is :token(text) { return text }
+  }
+
+  none
 }
