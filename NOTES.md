@@ -29,14 +29,16 @@ SPEC.md is a brief, and the owner has settled these.
 11. Tokens and brackets outside every use come out unchanged, in order, with their positions.
 12. Every position in a finished program is one that was in the program that I passed in.
 13. Pointing expanded code at its use changes only positions. The same programs succeed, with the same tokens and brackets in the same order, and they need the same limit.
+14. No hole ever captures, as a bare token, the closing token of a repetition that it's in, unless the pattern has brackets between them.
+15. Closing tokens only rule readings out. If the reading that would win without them gives no hole one, I get the same captures and output, as quickly.
 
 ## Other rules
 - A pattern may name each hole only once. A template may use a hole many times, or never.
 - A pattern's `*` or `+` repetition is refused if it has no separator and its body can match nothing.
 - A `*` or `?` repetition that matched no tokens has no rounds, so `$($($x),*);*` reads empty input as no rows, and not as one empty row.
 - A repetition doesn't match a trailing separator, unless its body can match nothing. To allow one, add `$(,)?`.
-- A separator doesn't bind a hole that's before or after its repetition.
-- A hole that's stopped by a separator fails at that token, which counts toward the furthest point. At a closing bracket or the end of the input, it expects "any token or group".
+- A separator or a closing token doesn't bind a hole that's before or after its repetition.
+- A hole that's stopped by a separator or a closing token fails at that token, which counts toward the furthest point. At a closing bracket or the end of the input, it expects "any token or group".
 - A `?` repetition can't have a separator.
 - `$($x)+*` is refused as ambiguous. Write `$($x)$+*` for a separator, or `$($x)+ $*` for a star after the list.
 - A `*=` or `+=` after a repetition is its separator if a mark follows, as in `$($x)+=*` or `$($x)+=*= $y`. Where it's split into a mark and an `=`, the `=` has the position of the whole token.

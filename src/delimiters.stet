@@ -1,9 +1,12 @@
-// The tokens that a hole may not take, which are the separators of the lists that it's in.
+// The tokens that a hole may not take, which are the separators and closing tokens of the
+// repetitions that it's in.
 
+import ./syntax { listed }
 import ./trees { Token, is_among }
 
-// A pattern may have many holes inside many lists. So holes share one list of delimiters, which
-// shares its tokens with the others, and is sorted so that a hole needn't look through all of it.
+// A pattern may have many holes inside many repetitions. So holes share one list of delimiters,
+// which shares its tokens with the others, and is sorted so that a hole needn't look through it
+// all.
 pub type Delimiters {
   sorted: Frozen<List<Frozen<Token>>> = Frozen.of([]),
   // The same tokens, in the order that they were added.
@@ -18,10 +21,11 @@ pub type Delimiters {
 
 pub fn Delimiters.new() -> Delimiters { Delimiters {} }
 
-// Returns these and one more.
-pub fn Delimiters.including(self, delimiter: Token) -> Delimiters {
-  claim result.tokens == @tokens + [delimiter]
+// Returns these and the token, if there is one.
+pub fn Delimiters.including(self, token: Token?) -> Delimiters {
+  claim result.tokens == @tokens + listed(token)
 
+  delimiter = token else return self
   var sorted = copy @sorted.value
   sorted.insert(@place_for(delimiter), Frozen.of(delimiter))
   Delimiters { sorted: Frozen.of(sorted), tokens: proof_only(@tokens + [delimiter]) }

@@ -3,7 +3,8 @@
 import ./refusal { Refusal, max_nesting }
 import ./delimiters { Delimiters }
 import ./syntax {
-  Element, Mark, Repetition, element_count, height, hole_names, hole_delimiters, listed,
+  Element, Mark, Repetition, element_count, first_literal, height, hole_names, hole_delimiters,
+  listed,
 }
 import ./trees { Bracket, Kind, Token, Tree }
 import ./well_formed { Scope, Span, keeps_scope, loops_by_forks }
@@ -36,7 +37,7 @@ type Compiler {
 pub type Expected =
   | token(Kind, Text)
   | any_tree
-  | tree_other_than(Kind, Text)  // A hole met this token, which separates a list that it's in.
+  | tree_other_than(Kind, Text)  // A hole met this token, which separates or closes a repetition.
   | open(Bracket)
   | close(Bracket)
   | end_of_input
@@ -81,7 +82,7 @@ internal fn Pattern.keyword(self) -> (Kind, Text)? {
   if @program.first() is some(:require_next(:token(kind, text))) { (kind, text) } else { none }
 }
 
-// `around` has the delimiters of the lists that the elements are in, back to the nearest brackets.
+// `around` has the delimiters of the repetitions around the elements, back to the nearest brackets.
 fn Compiler.compile(edit self, elements: [Element], depth: Size, around: Delimiters) fails Refusal {
   proved require @is_ready_for(hole_names(elements).size, depth)
   proved require depth + height(elements) <= max_nesting
@@ -100,16 +101,27 @@ fn Compiler.compile(edit self, elements: [Element], depth: Size, around: Delimit
     @program.size <= old @program.size + 6 * element_count(elements)
   }
 
+  // `around` and the next closing token, once a repetition has needed them. The repetitions before
+  // that token share this, since finding and copying it for each would take quadratic time.
+  var closed: Delimiters? = none
   for index, element in elements {
     invariant @depths.keys() == (old @depths).keys() + hole_names(elements[..index])
     invariant tokens_of(@delimiters)
-      == tokens_of(old @delimiters) + hole_delimiters(elements[..index], around.tokens, none)
+      == tokens_of(old @delimiters)
+        + hole_delimiters(elements[..index], around.tokens, first_literal(elements[index..]))
+    invariant if closed is some(known) {
+      known.tokens == around.tokens + listed(first_literal(elements[index..]))
+    }
+
     invariant @extends(old self, depth)
 
     spec before = @depths
     prove hole_names(elements[..=index]).size <= hole_names(elements).size
     match element {
-      :literal(token) => @emit(:require_next(:token(token.kind, token.text)))
+      :literal(token) => {
+        @emit(:require_next(:token(token.kind, token.text)))
+        closed = none
+      }
       :hole(hole) => {
         if @depths.has(hole.name) {
           fail Refusal { at: hole.at, reason: :duplicate_hole(hole.name) }
@@ -124,14 +136,18 @@ fn Compiler.compile(edit self, elements: [Element], depth: Size, around: Delimit
         @compile(inner.body, depth, Delimiters())
         @emit(:require_next(:close(inner.bracket)))
       }
-      :repetition(inner) => @compile_repetition(inner, depth, around)
+      :repetition(inner) => {
+        delimiters = closed else around.including(first_literal(elements[index + 1..]))
+        @compile_repetition(inner, depth, delimiters)
+        closed = delimiters
+      }
     }
 
     proof depths_stay_right(elements[..index], before, @depths, depth)
   }
 }
 
-// The instructions are:
+// `around` already has the repetition's closing token, if any. The instructions are:
 //
 //          enter
 //          fork to body or exit        unless the mark is `+`
@@ -174,8 +190,7 @@ fn Compiler.compile_repetition(edit self, repetition: Repetition, depth: Size, a
   var forks = List<Size>()
   if repetition.mark != :one_or_more { forks.push(@reserve()) }
   body = @program.size
-  inside = if repetition.separator is some(token) { around.including(token) } else { around }
-  @compile(repetition.body, depth + 1, inside)
+  @compile(repetition.body, depth + 1, around.including(repetition.separator))
   if repetition.mark != :zero_or_one {
     forks.push(@reserve())
     if repetition.separator is some(token) { @emit(:require_next(:token(token.kind, token.text))) }

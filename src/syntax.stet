@@ -56,6 +56,15 @@ pub spec fn listed(token: Token?) -> [Token] {
   if token is some(one) { [one] } else { [] }
 }
 
+// The first token that the elements spell out at their own level.
+pub fn first_literal(elements: [Element]) -> Token? {
+  for element in elements {
+    if element is :literal(token) { return token }
+  }
+
+  none
+}
+
 // How many elements there are, with those inside brackets and repetitions.
 pub spec fn element_count(elements: [Element]) -> Int {
   elements.sum(element => match element {

@@ -43,8 +43,17 @@ fn main() {
   items = joined(500_000, ", ", n => "s{n}x")
   expect_output("the most separators", lists, lists, items, items)
 
+  blocks = "$(".repeat(199) + "$($x)+" + joined(199, "", n => " e{n})s{n}+")
+  words = joined(500_000, " ", n => "e{n}x")
+  ended = "{words} {joined(199, " ", n => "e{n}")}"
+  expect_output("the most closing tokens", blocks, nested, ended, words)
+
   holes = "$(" + joined(50_000, " ", n => "$h{n}") + ")*"
   numbers = joined(100_000, " ", n => "{n}")
   expect_output("many holes", holes, holes, numbers, numbers)
   expect_mismatch("many choices", joined(50_000, " ", n => "$(w{n})?"), "other", 0)
+
+  closer = "w".repeat(1_000_000)
+  options = joined(50_000, " ", n => "$(k $h{n})?")
+  expect_output("one long closing token for many", "{options} {closer}", "done", closer, "done")
 }

@@ -53,6 +53,10 @@ fn run_large_programs() {
   sets = "set (a, b + c + d e); ".repeat(100_000)
   expect_outcome("many runs", lets, "let a = b + c + d e; ".repeat(100_000), sets.trim(), 1_200_000)
 
+  blocks = [Rule.parse("do $($($s)+ ;)* end", `{ $($($s)+ ;)* }`)]
+  braced = `{ a b c; d e f; } `.repeat(100_000)
+  expect_outcome("many blocks", blocks, "do a b c; d e f; end ".repeat(100_000), braced.trim())
+
   // At each use, the first rule looks for a `;` as far as the end of the program.
   unended = [lets[0], Rule.parse("let $n = $v", "$n $v")]
   short = "let a = b c d e f g h ".repeat(100_000)

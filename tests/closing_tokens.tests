@@ -1,8 +1,9 @@
 // A hole never takes the closing token of a repetition that it's in.
 
 import random { Rng }
-import tokenpatterns { Rule, render, tokenize }
-import ./program_examples { outcome_by }
+import tokenpatterns { Expected, Rule, expand, render, tokenize }
+import ./program_examples { chain_of, failure_by, outcome_by }
+import ./separators { outcome }
 import ./shapes { pick }
 
 fn statements() -> List<Rule> {
@@ -29,6 +30,85 @@ test "an empty list doesn't swallow the next statement" {
 test "a run that's left empty is refused at its closing token" {
   expect expanded("log; save(x); done();")
     == "input:1:4: expected a token or group other than `;`, but found `;`"
+  error = failure_by(statements(), "log; save(x); done();")
+  expect error.problem is :mismatch(mismatch) and mismatch.index == 1
+  expect error.chain.is_empty()
+}
+
+test "a closing token in brackets or a string closes nothing" {
+  expect expanded(`do f(end); "end"; end`) == `{ f (end); "end"; }`
+}
+
+test "a closing token is found beyond a later repetition" {
+  rules = [Rule.parse("return $($($v)+),* $(,)? ;", "ret($($($v)+),*);")]
+  expect outcome_by(rules, "return; f(x);") == "ret (); f (x);"
+  expect outcome_by(rules, "return a,; f(x);") == "ret (a); f (x);"
+}
+
+test "a mismatch names the closing token that stopped a hole" {
+  error = failure_by(statements(), "do a end do b; end")
+  :mismatch(mismatch) = error.problem else panic("no rule fits")
+  wanted: List<Expected> = [:token(:symbol, ";"), :tree_other_than(:word, "end")]
+  expect mismatch.index == 2 and mismatch.expected == wanted and error.chain.is_empty()
+  expect "{error}"
+    == "input:1:6: expected `;` or a token or group other than `end`, but found `end`"
+}
+
+test "a missing closing token isn't noticed if a later one stands in for it" {
+  expect expanded("log a save(x); done();") == "done ();"
+}
+
+test "an inner block with the same closing token needs brackets" {
+  expect expanded("do a; (do b; end); end") == `{ a; ({ b; }); }`
+  error = failure_by(statements(), "do a; do b; end; end")
+  expect error.problem is :mismatch(mismatch) and mismatch.index == 3
+  expect chain_of(error) == ["0 at input:1:1"]
+}
+
+test "a token in a later repetition closes nothing, so only a bare run stops at it" {
+  input = "a; else b; end"
+  expect outcome("$($($x)+ ;)* $(else $($y)*)? end", input) == "x=<<a> | <else | b>> y=<>"
+  expect outcome("$($x)* $(else $($y)*)? end", input) == "x=<a | ;> y=<<b | ;>>"
+}
+
+test "a mistyped statement isn't read as part of the one before it" {
+  pairs = "$($key = $($value)+ ;)*"
+  expect outcome(pairs, "a = 1; b: 2; c = 3;") == "input:1:9: expected `=`, but found `:`"
+  expect outcome(pairs, "a = 1 + 2; b = 3;") == "key=<a | b> value=<<1 | + | 2> | <3>>"
+}
+
+test "input that only fitted by giving a hole a closing token goes to the next rule" {
+  expect outcome("$($x)+ . $y", "a.b.c")
+    == "input:1:4: expected the end of the input, but found `.`"
+  rules = [Rule.parse("$($x)+ . $y", ""), Rule.parse("$($x .)+ $y", "")]
+  expansion = expand(rules, tokenize("a.b.c"))
+  expect expansion.rule == 1
+  expect "{expansion.captures["x"]} {expansion.captures["y"]}" == "<a | b> c"
+}
+
+test "a hole between a repetition and its closing token is passed over, and isn't bound" {
+  expect outcome("$($x)* $last ;", "a ; b ;")
+    == "input:1:5: expected the end of the input or `;`, but found `b`"
+  expect outcome("$($x)* $last ;", "a ; ;") == "x=<a> last=;"
+}
+
+test "any token closes any repetition" {
+  mark = each("*", "+", "?", ",*", ",+")
+  (spelled, token) = each(("end", "end"), ("1", "1"), (`"s"`, `"s"`), ("=>", "=>"), ("$*", "*"))
+  expect outcome("$($x){mark} {spelled}", "a {token}") == "x=<a>"
+  expect outcome("$($x){mark} {spelled}", "{token} {token}").ends_with("but found `{token}`")
+}
+
+test outcome {
+  "$($x)* ; $($y)*", "a ; b ; c"   => "x=<a> y=<b | ; | c>"
+  "$($f($($arg)*))* ;", "f(a; b);" => "f=<f> arg=<<a | ; | b>>"
+  "$($x)* $(;)?", "a ; b"          => "x=<a | ; | b>"
+  "$($x)* (;)", "a ; (;)"          => "x=<a | ;>"
+  "$($x)* . ;", "a ; . ;"          => "x=<a | ;>"
+  "$($x ;)* ;", "a ; b ; ;"        => "x=<a | b>"
+  "$(; $($x)+)*", "; ;"            => "x=<<;>>"
+  "$($x)+ () ;", "; () ;"          => "input:1:1: expected a token or group other than `;`, but found `;`"
+  "$($x)+= $y", "= = 1"            => "input:1:1: expected a token or group other than `=`, but found `=`"
 }
 
 // Some code, and what its author means by it. No matcher has a part in making this.

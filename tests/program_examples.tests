@@ -25,12 +25,16 @@ pub fn outcome_by(rules: [Rule], program: Str, limit: Limit = 1000) -> Text {
 
 fn outcome(program: Str, limit: Limit = 1000) -> Text { outcome_by(shorthand(), program, limit) }
 
-fn failure(program: Str, limit: Limit = 1000) -> UseError {
-  _ = expand_program(shorthand(), tokenize(program), limit) catch UseError(error) { return error }
+pub fn failure_by(rules: [Rule], program: Str, limit: Limit = 1000) -> UseError {
+  _ = expand_program(rules, tokenize(program), limit) catch UseError(error) { return error }
   panic("it was expanded")
 }
 
-fn chain_of(error: UseError) -> List<Text> { error.chain.map(use => "{use.rule} at {use.at}") }
+fn failure(program: Str, limit: Limit = 1000) -> UseError {
+  failure_by(shorthand(), program, limit)
+}
+
+pub fn chain_of(error: UseError) -> List<Text> { error.chain.map(use => "{use.rule} at {use.at}") }
 
 test "uses are expanded inside brackets and replacements, and captures keep their positions" {
   program = tokenize(`print(twice(1)); unless done { let a = 1 + twice(b); let c = all(p, q, r); }`)

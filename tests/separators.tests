@@ -9,7 +9,7 @@ import ./shapes { Breadth, Shape, first_token, random_palette, spell }
 const table_pattern: Str = `table $name { $($key = $($value)+),* }`
 
 // The captures as they print, or else the failure.
-fn outcome(pattern: Str, input: Str) -> Text {
+pub fn outcome(pattern: Str, input: Str) -> Text {
   captures = capture(Pattern(tokenize(pattern)), tokenize(input)) catch e { return "{e}" }
   captures.map((name, captured) => "{name}={captured}").join(" ")
 }
