@@ -35,14 +35,19 @@ pub fn Delimiters.including(self, token: Token?) -> Delimiters {
 pub fn Delimiters.has(self, token: Token) -> Bool {
   claim result == is_among(token, @tokens)
 
-  @sorted.get(@place_for(token)) is some(delimiter)
-    and delimiter.kind == token.kind
-    and delimiter.text == token.text
+  // Most holes have very few, and testing for equality is quicker than ordering.
+  if @sorted.size <= 4 {
+    return @sorted.any(delimiter => are_alike(delimiter.value, token))
+  }
+
+  @sorted.get(@place_for(token)) is some(delimiter) and are_alike(delimiter.value, token)
 }
 
 fn Delimiters.place_for(self, token: Token) -> Size {
   @sorted.partition_point(delimiter => comes_before(delimiter.value, token))
 }
+
+fn are_alike(a: Token, b: Token) -> Bool { a.kind == b.kind and a.text == b.text }
 
 fn comes_before(a: Token, b: Token) -> Bool {
   if a.kind == b.kind { a.text < b.text } else { Int(a.kind) < Int(b.kind) }

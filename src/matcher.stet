@@ -104,6 +104,10 @@ fn search(
 
   var step = Step { instruction: 0, piece: start }, trail = List<Step>(), retries = List<Retry>()
 
+  // The furthest piece at which a delimiter has stopped a hole. Noting one there or before it again
+  // would change nothing, and would copy the token for each hole.
+  var stopped_at = -1
+
   // The jump that has been taken since the last fork or retry, if any.
   spec var jumped_at = -1
 
@@ -163,7 +167,11 @@ fn search(
       }
       :capture(hole) => if pieces.get(step.piece) is some(:token(token))
           and pattern.delimiters[hole].has(token) {
-        furthest.note(step.piece, :tree_other_than(token.kind, token.text))
+        if step.piece > stopped_at {
+          furthest.note(step.piece, :tree_other_than(token.kind, token.text))
+          stopped_at = step.piece
+        }
+
         none
       } else if piece_after(:any_tree, pieces, step.piece) is some(piece) {
         trail.push(step)
