@@ -15,7 +15,12 @@ pub data Reading { used: Int, captures: Captures = Map() }
 // The trees of one group, and how many tokens and brackets of the whole input come before them.
 // `delimiters` are the separators and closing tokens of the repetitions that have been entered
 // since the group began.
-pub data Level { trees: [Tree], base: Int, delimiters: List<Text> = [] }
+pub data Level {
+  trees: [Tree],
+  base: Int,
+  delimiters: List<Text> = [],
+  heeds_closing_tokens: Bool = true,
+}
 
 pub type Misses = List<(Int, Expected)>
 
@@ -30,7 +35,9 @@ fn Level.index(self, at: Int) -> Int { @base + weight(@trees[..at]) }
 pub fn readings(shapes: [Shape], level: Level, at: Int, edit misses: Misses) -> List<Reading> {
   if shapes.is_empty() { return [Reading { used: at }] }
   var all = List<Reading>(), closed = level
-  if shapes[0] is :repeat(_) and first_token(shapes[1..]) is some(text) {
+  if level.heeds_closing_tokens
+      and shapes[0] is :repeat(_)
+      and first_token(shapes[1..]) is some(text) {
     closed.delimiters.push(text)
   }
 
@@ -66,7 +73,7 @@ fn readings_of_one(shape: Shape, level: Level, at: Int, edit misses: Misses) -> 
     }
     :group(bracket, body) => {
       if next is some(:group(group)) and group.bracket == bracket {
-        inside = Level { trees: group.items, base: level.index(at) + 1 }
+        inside = Level { ..level, trees: group.items, base: level.index(at) + 1, delimiters: [] }
         whole = whole_readings(body, inside, :close(bracket), edit misses)
         return whole.map(reading => Reading { used: at + 1, captures: reading.captures })
       }
@@ -118,7 +125,7 @@ fn gather(repeat: Repeat, rounds: [Reading], used: Int) -> Reading {
   Reading { used, captures }
 }
 
-fn whole_readings(
+pub fn whole_readings(
   shapes: [Shape],
   level: Level,
   end: Expected,

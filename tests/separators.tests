@@ -1,9 +1,11 @@
-// A hole never takes the separator of a list that it's in.
+// A hole never takes the separator of a list that it's in. The random tests at the end cover
+// closing tokens too.
 
 import random
 import tokenpatterns {
   Capture, Captures, Kind, Mismatch, Pattern, Refusal, Rule, Token, capture, expand, tokenize,
 }
+import ./matching { Level, Misses, is_endless, whole_readings }
 import ./shapes { Breadth, Shape, first_token, random_palette, spell }
 
 const table_pattern: Str = `table $name { $($key = $($value)+),* }`
@@ -136,18 +138,21 @@ fn exposed_holes(shapes: [Shape]) -> List<Text> {
   })
 }
 
-fn expect_no_delimiter_taken(shapes: [Shape], captures: Captures) {
+// Some hole has the separator or the closing token of a repetition that it's in.
+fn takes_delimiter(shapes: [Shape], captures: Captures) -> Bool {
   for index, shape in shapes {
-    if shape is :group(_, body) { expect_no_delimiter_taken(body, captures) }
-    if shape is :repeat(repeat) {
-      expect_no_delimiter_taken(repeat.body, captures)
-      closer = first_token(shapes[index + 1..])
-      for name in exposed_holes(repeat.body) {
-        if repeat.separator is some(text) { expect not has_bare_token(captures[name], text) }
-        if closer is some(text) { expect not has_bare_token(captures[name], text) }
+    if shape is :group(_, body) and takes_delimiter(body, captures) { return true }
+    :repeat(repeat) = shape else continue
+    if takes_delimiter(repeat.body, captures) { return true }
+    for delimiter in [repeat.separator, first_token(shapes[index + 1..])] {
+      text = delimiter else continue
+      if exposed_holes(repeat.body).any(name => has_bare_token(captures[name], text)) {
+        return true
       }
     }
   }
+
+  false
 }
 
 test "no hole captures the separator or closing token of a repetition that it's in" (seed: u32) {
@@ -163,6 +168,25 @@ test "no hole captures the separator or closing token of a repetition that it's 
 
     input = tokenize(palette.random_input(edit rng, shapes))
     captures = capture(pattern, input) catch Mismatch(_) { continue }
-    expect_no_delimiter_taken(shapes, captures)
+    expect not takes_delimiter(shapes, captures)
+  }
+}
+
+test "a reading that would win without closing tokens still does, unless it takes one" (seed: u32) {
+  var rng = random.new(seed)
+  breadth = each(Breadth.all)
+  for _ in 0..20 {
+    var holes = 0, misses = Misses()
+    palette = random_palette(edit rng, breadth)
+    shapes = palette.random_shapes(edit rng, 2, edit holes) + [Shape.token(palette.tokens[0])]
+
+    // The plain matcher takes exponential time, so it gets few holes and a short input.
+    if holes > 8 or is_endless(shapes) { continue }
+    input = tokenize(palette.random_input(edit rng, shapes))
+    level = Level { trees: input.first_items(7), base: 0, heeds_closing_tokens: false }
+    all = whole_readings(shapes, level, :end_of_input, edit misses)
+    if all.first() is some(winner) and not takes_delimiter(shapes, winner.captures) {
+      expect capture(Pattern(tokenize(spell(shapes))), level.trees) == winner.captures
+    }
   }
 }
