@@ -39,6 +39,11 @@ test "a closing token in brackets or a string closes nothing" {
   expect expanded(`do f(end); "end"; end`) == `{ f (end); "end"; }`
 }
 
+test "a joiner doesn't hide a closing token" {
+  joiners = each("\u{200c}", "\u{200d}", "\u{200c}\u{200d}", "\u{200d}\u{200c}")
+  expect expanded("log a;{joiners}save(x); done();") == "save (x); done ();"
+}
+
 test "a closing token is found beyond a later repetition" {
   rules = [Rule.parse("return $($($v)+),* $(,)? ;", "ret($($($v)+),*);")]
   expect outcome_by(rules, "return; f(x);") == "ret (); f (x);"
