@@ -56,6 +56,19 @@ test "an operator never ends inside a character" {
   }
 }
 
+test "joiners at the end of any symbol are read just as zero-width spaces are" {
+  joiners = each("\u{200c}", "\u{200d}", "\u{200d}\u{200c}\u{200d}")
+  after = each("", "y", "=")
+  spaces = "\u{200b}".repeat(joiners.char_count())
+  longer: List<Text> = ["➡\u{fe0f}", "=\u{338}", "👍\u{1f3fd}", "🇫🇷", "👩\u{200d}💻"]
+  for symbol in (chars_with("P") + chars_with("S")).map(c => "{c}") + operators + longer {
+    if `()[]{}"_`.contains(symbol) { continue }
+    trees = tokenize("{symbol}{joiners}{after}", "t")
+    expect trees[0] is :token(token) and token.text == symbol
+    expect trees == tokenize("{symbol}{spaces}{after}", "t")
+  }
+}
+
 test "a byte-order mark isn't part of the first word, and takes no column" {
   expect describe("\u{feff}table t") == "word:table word:t"
   at = tokenize("\u{feff}table t", "t")[0].at()
