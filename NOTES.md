@@ -31,6 +31,7 @@ SPEC.md is a brief, and the owner has settled these.
 13. Pointing expanded code at its use changes only positions. The same programs succeed, with the same tokens and brackets in the same order, and they need the same limit.
 14. No hole ever captures, as a bare token, the closing token of a repetition that it's in, unless the pattern has brackets between them.
 15. Closing tokens only rule readings out. If the reading that would win without them gives no hole one, I get the same captures and output, as quickly.
+16. A zero-width joiner or non-joiner at the end of a symbol never makes it a different symbol.
 
 ## Other rules
 - A pattern may name each hole only once. A template may use a hole many times, or never.
@@ -47,7 +48,7 @@ SPEC.md is a brief, and the owner has settled these.
 - For `expand`, the tokens, brackets and separators that a template spells out have the template's positions.
 - For `expand_program`, they have the position of their use's keyword, before they're expanded in turn. So mismatches, the limit's failure and chains point into the program, and a chain keeps uses whose positions repeat. A template that can't be filled is reported at its repetition, in the definition.
 - `tokenize` knows double-quoted strings with backslash escapes, and no comments. A symbol is one character as a person sees it, such as a whole emoji or flag, or one of `... .. :: := == != <= >= => -> && || += -= *= /=`.
-- `tokenize` skips an invisible character, such as a byte-order mark or a zero-width space, where it would start a token. Columns count code points, apart from byte-order marks.
+- `tokenize` skips an invisible character, such as a byte-order mark or a zero-width space, where it would start a token. It also skips joiners and non-joiners (U+200D and U+200C) at the end of a symbol, even a longer one such as `=>`, but keeps those inside an emoji or before a mark. Columns count code points, apart from byte-order marks.
 - For `expand_program`, a pattern that begins with a repetition has no keyword, even if it's `$(a)+`. Any kind of token can be a keyword, including an escaped one such as `$$`.
 - The first failure is the first in reading order, with each replacement read in its use's place. So a failure inside one use comes before a mismatch at a later keyword.
 - The separators that a template writes count toward the limit, and a pair of brackets counts as two.

@@ -95,11 +95,21 @@ fn eat_token(edit input: scan.Scanner) -> Kind? {
 fn leading_symbol(text: Str) -> Str {
   for operator in operators {
     if not text.starts_with(operator) { continue }
-    symbol = unicode.first_graphemes(text, operator.size)
+    symbol = without_trailing_joiners(unicode.first_graphemes(text, operator.size))
     if symbol == operator { return symbol }
   }
 
-  unicode.first_graphemes(text, 1)
+  without_trailing_joiners(unicode.first_graphemes(text, 1))
+}
+
+// Unicode counts a zero-width joiner or non-joiner as part of the character before it. At a
+// symbol's end it joins nothing, so it's left to be skipped as a blank.
+fn without_trailing_joiners(symbol: Str) -> Str {
+  claim symbol.starts_with(result) and result.is_empty() == symbol.is_empty()
+
+  attached = symbol[symbol.first_chars(1).size..]
+  (_, joiners) = unicode.split_suffix_where(attached, c => c is '\u{200c}' | '\u{200d}')
+  symbol[..symbol.size - joiners.size]
 }
 
 fn eat_rest_of_string(edit input: scan.Scanner) -> Bool {

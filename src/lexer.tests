@@ -69,6 +69,18 @@ test "joiners at the end of any symbol are read just as zero-width spaces are" {
   }
 }
 
+test "a joiner doesn't split the operator before it, and takes a column" {
+  expect describe("a=>\u{200c}b") == "word:a symbol:=> word:b"
+  at = tokenize("a=>\u{200c}b", "t")[2].at()
+  expect "{at}+{at.offset}" == "t:1:5+6"
+}
+
+test "a joiner is kept at the end of a word or a number, and in a string" {
+  joiner = each("\u{200c}", "\u{200d}")
+  expect describe("a{joiner} 1{joiner} \";{joiner}\"")
+    == "word:a{joiner} number:1{joiner} string:\";{joiner}\""
+}
+
 test "a byte-order mark isn't part of the first word, and takes no column" {
   expect describe("\u{feff}table t") == "word:table word:t"
   at = tokenize("\u{feff}table t", "t")[0].at()
