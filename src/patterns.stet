@@ -236,7 +236,7 @@ fn Compiler.reserve(edit self) -> Size {
 }
 
 // `$($x)*` and `$($x)+` match almost anything, so they stop as soon as they can. If they were
-// greedy, the first value in `$($key = $($value)+ ;)*` would swallow all of the later pairs.
+// greedy, the first run in `$($then)* $(else $($other)*)?` would swallow the `else`.
 fn is_bare_run(repetition: Repetition) -> Bool {
   repetition.body is [:hole(_)] and repetition.separator is none and repetition.mark != :zero_or_one
 }
