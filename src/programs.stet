@@ -44,7 +44,7 @@ UseError is Shown {
 // A segment that's still to be read, and how many uses it's inside.
 type Pending { segment: Segment, depth: Size }
 
-// This doesn't recurse, since uses may be nested to any depth.
+// This doesn't recurse, since only the limit bounds how deep uses nest.
 pub fn expand(rules: [Rule], program: [Tree], limit: Limit) -> List<Tree>
     fails NoKeyword | UseError {
   claim if succeeds { not has_keyword(result, rules) }

@@ -72,7 +72,15 @@ fn run_large_programs() {
   expect_outcome("a deep capture", twice, "twice({deep})", "({deep} + {deep})", 4_000_003)
 }
 
+fn run_nested_uses() {
+  id = [Rule.parse("id($($x)*)", "$($x)*")]
+  deepest = "id(".repeat(816) + "a" + ")".repeat(816)
+  expect_outcome("uses 816 deep", id, deepest, "a")
+  expect_outcome("uses 817 deep", id, "id({deepest})", over_limit("input:1:2380", "input:1:1"))
+}
+
 fn main() {
   run_endless_rules()
   run_large_programs()
+  run_nested_uses()
 }

@@ -51,6 +51,10 @@ test "a dropped capture is never read, and a string isn't a keyword" {
   expect outcome(`skip (twice) "twice" x`, each(0, 1000)) == `"twice" x`
 }
 
+test "single quotes and comments are read as code" {
+  expect outcome("a = 'twice(b)'; // twice(c)") == "a = ' (b + b) '; / / (c + c)"
+}
+
 test "an empty program, or one with no rules, comes back unchanged" {
   expect expand_program(shorthand(), []).is_empty()
   expect expand_program([], tokenize("twice(1)")) == tokenize("twice(1)")
