@@ -1,11 +1,7 @@
 # Notes
 
 ## Questions about the spec
-One is open.
-
-- **Should captured tokens take their use's position too?** The ticket "Point expanded code at the use that it came from" gives it to "the tokens and brackets that replace a use", which would include them. But SPEC.md and rule 5 say that they keep their own, and the ticket neither names that rule nor has a case that writes a capture. So rule 5 stands: in what `twice(b)` gives, `(`, `+` and `)` are at `twice`, and each `b` is at the `b`.
-
-SPEC.md is a brief, and the owner has settled these.
+None is open. SPEC.md is a brief, and the owner has settled these.
 
 - **What does a hole match?** Exactly one token or one bracketed group. The package doesn't know the caller's grammar, so it can't tell where an expression ends. A longer value is written `$($value)+`.
 - **Which reading wins when a pattern fits in several ways?** Earlier repetitions choose first, and take as many rounds as they can. But a bare run, `$($x)*` or `$($x)+`, takes as few as it can, or it would swallow the tokens that are meant to end it.
@@ -14,6 +10,7 @@ SPEC.md is a brief, and the owner has settled these.
 - **Are sizes limited, or the input's depth?** Only what `expand_program`'s templates write. The rest is the caller's job. A hostile pattern of 1,200 tokens, nested 200 deep, takes 3.7 GB on 2,000 tokens of input, and `$($x $big)*` copies `$big` in each round. This package's calls take input of any depth, but a caller's own `==` on trees runs out of stack at about a million levels.
 - **Are tokens that look alike equal?** Only if their code points are. So the two ways to spell `é` differ, as do an emoji with and without its variation selector, and a word with and without an invisible character in it or at its end.
 - **How is a mark read if it's joined to an `=`?** `$($x)*=> $y` is refused, and `$($x)+= *$y` has `+=` as its separator. A space before the `=` makes either a list and then what follows.
+- **Do captured tokens take their use's position?** No. Captured tokens and brackets keep their own, and only what a template spells out takes the keyword's.
 
 ## Rules that must always hold
 1. A template that uses a capture at too shallow a depth is refused when I define it, and not when someone uses it.
