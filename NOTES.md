@@ -20,15 +20,12 @@ None is open. SPEC.md is a brief, and the owner has settled these.
 5. A captured token comes out as it went in, with its source position.
 6. When nothing matches, I'm shown the furthest point that any pattern reached.
 7. No pattern or input that my users write can make matching take exponential time. Nor can it crash my program, so long as I limit its size and the input's depth. That's my job, since the package sets no limit on either.
-8. No hole ever captures, as a bare token, the separator of a list that it's in, unless the pattern has brackets between them.
+8. No hole ever captures, as a bare token, the separator or the closing token of a repetition that it's in, unless the pattern has brackets between them.
 9. Whatever rules my users write, `expand_program` ends, with an error or with a program that has no keyword left in it. I never get a half-expanded program.
 10. An `expand_program` that succeeds wrote no more than its limit.
 11. Tokens and brackets outside every use come out unchanged, in order, with their positions.
 12. Every position in a finished program is one that was in the program that I passed in.
-13. Pointing expanded code at its use changes only positions. The same programs succeed, with the same tokens and brackets in the same order, and they need the same limit.
-14. No hole ever captures, as a bare token, the closing token of a repetition that it's in, unless the pattern has brackets between them.
-15. Closing tokens only rule readings out. If the reading that would win without them gives no hole one, I get the same captures and output, as quickly.
-16. A zero-width joiner or non-joiner at the end of a symbol never makes it a different symbol.
+13. A zero-width joiner or non-joiner at the end of a symbol never makes it a different symbol.
 
 ## Other rules
 - A pattern may name each hole only once. A template may use a hole many times, or never.
