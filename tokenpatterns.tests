@@ -36,6 +36,14 @@ test "lengths are compared in each round, and through inner repetitions" {
     == "template:1:1: `$a` has 1 item and `$b` has 2 items, but they're repeated together"
 }
 
+test "a table's headings are stepped through by row, so a square table is paired wrongly" {
+  (pattern, template) = ("[$($col),*] $([$($cell),*])*", `$({$($col: $cell),*})*`)
+  square = "[name, age] [ann, 30] [bob, 40]"
+  expect rewrite(pattern, template, square) == `{ name : ann, name : 30 } { age : bob, age : 40 }`
+  expect rewrite(pattern, template, "{square} [cy, 50]")
+    == "template:1:1: `$col` has 2 items and `$cell` has 3 items, but they're repeated together"
+}
+
 test "a template's `+` and `?` are held to their counts" {
   expect rewrite("$($x)*", "$($x)+", "")
     == "template:1:1: `$x` has 0 items, but a `+` repetition needs at least one"
@@ -77,4 +85,12 @@ test "captured tokens keep their positions, and the template's tokens keep their
     "[ template:1:1", "a user.txt:1:1", ", template:1:7", "( user.txt:2:2", "b user.txt:2:3",
     ") user.txt:2:4", "] template:1:9",
   ]
+}
+
+test "a non-joiner inside an operator splits it, and takes a column" {
+  output = expand([Rule.parse("$($x)*", "$($x)*")], tokenize("a=\u{200c}>b")).output
+  pieces = trees.flatten(output)
+  expect pieces.map(piece => "{piece.text()}") == ["a", "=", ">", "b"]
+  expect pieces.map(piece => piece.at().column) == [1, 2, 4, 5]
+  expect pieces.map(piece => piece.at().offset) == [0, 1, 5, 6]
 }

@@ -78,6 +78,32 @@ test "a use ends where its pattern's preferred reading does" {
   expect outcome_by([Rule.parse("list $($x),*", "[$($x)*]")], "list a, b, , c") == "[a b],, c"
 }
 
+test "a list that ends a pattern hides slips, unless it has a closing token" {
+  template = "$(set($k, $v));*"
+  unclosed = [Rule.parse("vars $($k = $v),*", template)]
+  expect outcome_by(unclosed, "vars a = 1, b: 2") == "set (a, 1), b : 2"
+  expect outcome_by(unclosed, "vars a: 1") == "a : 1"
+  closed = [Rule.parse("vars $($k = $v),* ;", template)]
+  expect outcome_by(closed, "vars a = 1, b: 2;") == "input:1:14: expected `=`, but found `:`"
+}
+
+test "a hole can take a keyword without the rest of its use, unless that's in brackets" {
+  rules = [Rule.parse("twice($x)", "($x + $x)"), Rule.parse("call $f", "$f(0)")]
+  expect outcome_by(rules, "call twice(1)") == "(0 + 0) (1)"
+  expect outcome_by(rules, "call (twice(1))") == "((1 + 1)) (0)"
+}
+
+test "a name that a template writes can clash with one of the program's" {
+  rules = [Rule.parse("swap($a, $b)", "tmp = $a; $a = $b; $b = tmp")]
+  expect outcome_by(rules, "swap(tmp, b)") == "tmp = tmp; tmp = b; b = tmp"
+}
+
+test "an escaped symbol can be a keyword" {
+  rules = [Rule.parse("$$ $x", "env($x)")]
+  expect outcome_by(rules, `f($home, "$home")`) == `f (env (home), "$home")`
+  expect outcome_by(rules, "f($)") == "input:1:4: expected any token or group, but found `)`"
+}
+
 test "a keyword that no rule fits is a mismatch, whose index counts from the keyword" {
   error = failure("print(twice) all()")
   expect "{error}" == "input:1:12: expected `(`, but found `)`"
