@@ -4,7 +4,7 @@ import random { Rng }
 import tokenpatterns { Expected, Rule, expand, render, tokenize }
 import ./program_examples { chain_of, failure_by, outcome_by }
 import ./separators { outcome }
-import ./shapes { pick }
+import ./helpers/shapes { pick }
 
 fn statements() -> List<Rule> {
   [

@@ -4,7 +4,7 @@ import random { Rng }
 import tokenpatterns {
   Capture, Captures, FillError, Refusal, Rule, Tree, capture, expand, render, tokenize,
 }
-import ./shapes { Breadth, Shape, enclosed, hole_names, random_palette, spell }
+import ./helpers/shapes { Breadth, Shape, enclosed, hole_names, random_palette, spell }
 
 const pattern = "$h0 [$($h1)*] [$($h2 [$($h3)*])*] [$([$($h4)*] $h5)*] $h6"
 

@@ -5,8 +5,8 @@ import tokenpatterns {
   FillError, Group, Mismatch, OverLimit, Position, Refusal, Rule, Token, Tree, Use, UseError,
   UseProblem, expand, expand_program, render, tokenize,
 }
-import ./matching { Level, Misses, expect_furthest, is_endless, readings, weight }
-import ./shapes { Breadth, Palette, Shape, hole_names, random_palette, spell }
+import ./helpers/plain_matcher { Misses, expect_furthest, match_prefix, weight }
+import ./helpers/shapes { Breadth, Palette, Shape, hole_names, is_endless, random_palette, spell }
 
 data Definition { pattern: List<Shape>, rule: Rule }
 
@@ -52,9 +52,9 @@ fn Model.replace_use(edit self, trees: [Tree], closer: [Tree], edit output: List
   }
 
   var misses = Misses()
-  fits = @definitions.map(one => readings(one.pattern, Level { trees, base: 0 }, 0, edit misses))
-  rule = fits.find_where(all => not all.is_empty()) else fail Stop.missed(misses, trees + closer)
-  used = fits[rule][0].used
+  fits = @definitions.map(one => match_prefix(one.pattern, trees, edit misses))
+  rule = fits.find_where(fit => fit is not none) else fail Stop.missed(misses, trees + closer)
+  used = fits[rule]?.used else panic("that rule fits")
   at = trees[0].at()
 
   @chain.push(Use { rule, at })

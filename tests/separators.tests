@@ -5,8 +5,8 @@ import random
 import tokenpatterns {
   Capture, Captures, Kind, Mismatch, Pattern, Refusal, Rule, Token, capture, expand, tokenize,
 }
-import ./matching { Level, Misses, is_endless, whole_readings }
-import ./shapes { Breadth, Shape, first_token, random_palette, spell }
+import ./helpers/plain_matcher { Misses, match_whole }
+import ./helpers/shapes { Breadth, Shape, first_token, is_endless, random_palette, spell }
 
 const table_pattern: Str = `table $name { $($key = $($value)+),* }`
 
@@ -183,10 +183,10 @@ test "a reading that would win without closing tokens still does, unless it take
     // The plain matcher takes exponential time, so it gets few holes and a short input.
     if holes > 8 or is_endless(shapes) { continue }
     input = tokenize(palette.random_input(edit rng, shapes))
-    level = Level { trees: input.first_items(7), base: 0, heeds_closing_tokens: false }
-    all = whole_readings(shapes, level, :end_of_input, edit misses)
-    if all.first() is some(winner) and not takes_delimiter(shapes, winner.captures) {
-      expect capture(Pattern(tokenize(spell(shapes))), level.trees) == winner.captures
+    start = input.first_items(7)
+    winner = match_whole(shapes, start, edit misses, :separators_only) else continue
+    if not takes_delimiter(shapes, winner) {
+      expect capture(Pattern(tokenize(spell(shapes))), start) == winner
     }
   }
 }

@@ -148,3 +148,20 @@ pub fn first_token(shapes: [Shape]) -> Text? {
 
   none
 }
+
+fn fewest_trees(shapes: [Shape]) -> Int {
+  shapes.sum(shape => match shape {
+    :repeat(repeat) => if repeat.mark == "+" { fewest_trees(repeat.body) } else { 0 }
+    else => 1
+  })
+}
+
+// Some repetition could repeat forever, so the pattern should be refused.
+pub fn is_endless(shapes: [Shape]) -> Bool {
+  shapes.any(shape => match shape {
+    :token(_) | :hole(_) => false
+    :group(_, body) => is_endless(body)
+    :repeat(repeat) => is_endless(repeat.body)
+      or (repeat.mark != "?" and repeat.separator is none and fewest_trees(repeat.body) == 0)
+  })
+}
