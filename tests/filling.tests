@@ -4,6 +4,7 @@ import random { Rng }
 import tokenpatterns {
   Capture, Captures, FillError, Refusal, Rule, Tree, capture, expand, render, tokenize,
 }
+import ./helpers/samples { Recipe, Sample }
 import ./helpers/shapes { Breadth, Shape, enclosed, hole_names, random_palette, spell }
 
 const pattern = "$h0 [$($h1)*] [$($h2 [$($h3)*])*] [$([$($h4)*] $h5)*] $h6"
@@ -101,18 +102,12 @@ fn tokens_from_input(trees: [Tree]) -> List<Text> {
 }
 
 test "a pattern that's its own template gives the input back" (seed: u32) {
-  var rng = random.new(seed)
-  breadth = each(Breadth.all)
-  for _ in 0..50 {
-    var holes = 0
-    palette = random_palette(edit rng, breadth)
-    shapes = palette.random_shapes(edit rng, 1 + rng.below(3), edit holes)
+  for Sample { shapes, input } in Recipe { breadth: each(Breadth.all) }.draw(seed, 50) {
     rule = Rule.parse(spell(shapes), spell(shapes)) catch Refusal(refusal) {
       expect refusal.reason is :endless_repetition | :nothing_repeats
       continue
     }
 
-    input = tokenize(palette.random_input(edit rng, shapes))
     _ = capture(rule.pattern, input) catch _ { continue }
     output = expand([rule], input).output
     expect render(output) == render(input)

@@ -3,6 +3,7 @@
 import random { Rng }
 import tokenpatterns { Mismatch, Pattern, Refusal, Rule, Tree, capture, expand, render, tokenize }
 import ./helpers/plain_matcher { Misses, expect_furthest, match_whole }
+import ./helpers/samples { Recipe, Sample }
 import ./helpers/shapes {
   Breadth, Palette, Repeat, Shape, hole_names, is_endless, random_palette, spell,
 }
@@ -18,22 +19,19 @@ fn expect_agreement(pattern: Pattern, shapes: [Shape], input: [Tree]) {
   expect wanted == captures
 }
 
-fn expect_agreement_on_draws(seed: u32, breadth: Breadth) {
-  var rng = random.new(seed)
-  for _ in 0..20 {
-    var holes = 0
-    palette = random_palette(edit rng, breadth)
-    shapes = palette.random_shapes(edit rng, 1 + rng.below(3), edit holes)
+fn small_samples(seed: u32, breadth: Breadth) -> List<Sample> {
+  // Long rows can have too many readings to list.
+  Recipe { breadth, max_holes: if breadth == :wide { 8 } else { none } }.draw(seed, 20)
+}
 
-    // Long rows can have too many readings to list.
-    if breadth == :wide and holes > 8 { continue }
+fn expect_agreement_on(samples: [Sample]) {
+  for Sample { shapes, input } in samples {
     pattern = Pattern(tokenize(spell(shapes))) catch Refusal { reason: :endless_repetition, .. } {
       expect is_endless(shapes)
       continue
     }
 
     expect not is_endless(shapes)
-    input = tokenize(palette.random_input(edit rng, shapes))
 
     // The plain matcher takes exponential time, so it only gets the start of a long input.
     expect_agreement(pattern, shapes, input.first_items(7))
@@ -41,11 +39,14 @@ fn expect_agreement_on_draws(seed: u32, breadth: Breadth) {
 }
 
 test "captures and mismatches agree with a plain matcher" (seed: u32) {
-  expect_agreement_on_draws(seed, each(Breadth.all))
+  expect_agreement_on(small_samples(seed, each(Breadth.all)))
 }
 
 test "a pattern with over a million readings agrees with the plain matcher" {
-  expect_agreement_on_draws(3774424932, :wide)
+  pattern = "$($($()1*);+ $($h0)? $($h1 $(; $h2 ; ;)*)+ $($(1 $h3 $h4 $+)?)?)* $($($h5)?)$+*"
+  samples = small_samples(3774424932, :wide)
+  expect samples.any(sample => spell(sample.shapes) == pattern)
+  expect_agreement_on(samples)
 }
 
 // Patterns that start alike, so that they often tie, or match the same input.

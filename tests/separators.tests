@@ -1,12 +1,12 @@
 // A hole never takes the separator of a list that it's in. The random tests at the end cover
 // closing tokens too.
 
-import random
 import tokenpatterns {
   Capture, Captures, Kind, Mismatch, Pattern, Refusal, Rule, Token, capture, expand, tokenize,
 }
 import ./helpers/plain_matcher { Misses, match_whole }
-import ./helpers/shapes { Breadth, Shape, first_token, is_endless, random_palette, spell }
+import ./helpers/samples { Recipe, Sample }
+import ./helpers/shapes { Breadth, Shape, first_token, is_endless, spell }
 
 const table_pattern: Str = `table $name { $($key = $($value)+),* }`
 
@@ -156,33 +156,23 @@ fn takes_delimiter(shapes: [Shape], captures: Captures) -> Bool {
 }
 
 test "no hole captures the separator or closing token of a repetition that it's in" (seed: u32) {
-  var rng = random.new(seed)
-  breadth = each(Breadth.all)
-  for _ in 0..20 {
-    var holes = 0
-    palette = random_palette(edit rng, breadth)
-    shapes = palette.random_shapes(edit rng, 1 + rng.below(4), edit holes)
+  recipe = Recipe { breadth: each(Breadth.all), levels: [1, 2, 3, 4] }
+  for Sample { shapes, input } in recipe.draw(seed, 20) {
     pattern = Pattern(tokenize(spell(shapes))) catch Refusal { reason: :endless_repetition, .. } {
       continue
     }
 
-    input = tokenize(palette.random_input(edit rng, shapes))
     captures = capture(pattern, input) catch Mismatch(_) { continue }
     expect not takes_delimiter(shapes, captures)
   }
 }
 
 test "a reading that would win without closing tokens still does, unless it takes one" (seed: u32) {
-  var rng = random.new(seed)
-  breadth = each(Breadth.all)
-  for _ in 0..20 {
-    var holes = 0, misses = Misses()
-    palette = random_palette(edit rng, breadth)
-    shapes = palette.random_shapes(edit rng, 2, edit holes) + [Shape.token(palette.tokens[0])]
-
-    // The plain matcher takes exponential time, so it gets few holes and a short input.
-    if holes > 8 or is_endless(shapes) { continue }
-    input = tokenize(palette.random_input(edit rng, shapes))
+  // The plain matcher takes exponential time, so it gets few holes and a short input.
+  recipe = Recipe { breadth: each(Breadth.all), levels: [2], max_holes: 8, ends_with_token: true }
+  for Sample { shapes, input } in recipe.draw(seed, 20) {
+    if is_endless(shapes) { continue }
+    var misses = Misses()
     start = input.first_items(7)
     winner = match_whole(shapes, start, edit misses, :separators_only) else continue
     if not takes_delimiter(shapes, winner) {
