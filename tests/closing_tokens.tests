@@ -2,8 +2,7 @@
 
 import random { Rng }
 import tokenpatterns { Expected, Rule, expand, render, tokenize }
-import ./program_examples { chain_of, failure_by, outcome_by }
-import ./separators { outcome }
+import ./helpers/outcomes { captured_by, chain_of, expanded_by, failure_by }
 import ./helpers/shapes { pick }
 
 fn statements() -> List<Rule> {
@@ -14,7 +13,7 @@ fn statements() -> List<Rule> {
   ]
 }
 
-fn expanded(program: Str) -> Text { outcome_by(statements(), program) }
+fn expanded(program: Str) -> Text { expanded_by(statements(), program) }
 
 test "a block ends at its own `end`" {
   expect expanded("do a; end do b; end") == `{ a; } { b; }`
@@ -46,8 +45,8 @@ test "a joiner doesn't hide a closing token" {
 
 test "a closing token is found beyond a later repetition" {
   rules = [Rule.parse("return $($($v)+),* $(,)? ;", "ret($($($v)+),*);")]
-  expect outcome_by(rules, "return; f(x);") == "ret (); f (x);"
-  expect outcome_by(rules, "return a,; f(x);") == "ret (a); f (x);"
+  expect expanded_by(rules, "return; f(x);") == "ret (); f (x);"
+  expect expanded_by(rules, "return a,; f(x);") == "ret (a); f (x);"
 }
 
 test "a mismatch names the closing token that stopped a hole" {
@@ -72,18 +71,18 @@ test "an inner block with the same closing token needs brackets" {
 
 test "a token in a later repetition closes nothing, so only a bare run stops at it" {
   input = "a; else b; end"
-  expect outcome("$($($x)+ ;)* $(else $($y)*)? end", input) == "x=<<a> | <else | b>> y=<>"
-  expect outcome("$($x)* $(else $($y)*)? end", input) == "x=<a | ;> y=<<b | ;>>"
+  expect captured_by("$($($x)+ ;)* $(else $($y)*)? end", input) == "x=<<a> | <else | b>> y=<>"
+  expect captured_by("$($x)* $(else $($y)*)? end", input) == "x=<a | ;> y=<<b | ;>>"
 }
 
 test "a mistyped statement isn't read as part of the one before it" {
   pairs = "$($key = $($value)+ ;)*"
-  expect outcome(pairs, "a = 1; b: 2; c = 3;") == "input:1:9: expected `=`, but found `:`"
-  expect outcome(pairs, "a = 1 + 2; b = 3;") == "key=<a | b> value=<<1 | + | 2> | <3>>"
+  expect captured_by(pairs, "a = 1; b: 2; c = 3;") == "input:1:9: expected `=`, but found `:`"
+  expect captured_by(pairs, "a = 1 + 2; b = 3;") == "key=<a | b> value=<<1 | + | 2> | <3>>"
 }
 
 test "input that only fitted by giving a hole a closing token goes to the next rule" {
-  expect outcome("$($x)+ . $y", "a.b.c")
+  expect captured_by("$($x)+ . $y", "a.b.c")
     == "input:1:4: expected the end of the input, but found `.`"
   rules = [Rule.parse("$($x)+ . $y", ""), Rule.parse("$($x .)+ $y", "")]
   expansion = expand(rules, tokenize("a.b.c"))
@@ -92,19 +91,19 @@ test "input that only fitted by giving a hole a closing token goes to the next r
 }
 
 test "a hole between a repetition and its closing token is passed over, and isn't bound" {
-  expect outcome("$($x)* $last ;", "a ; b ;")
+  expect captured_by("$($x)* $last ;", "a ; b ;")
     == "input:1:5: expected the end of the input or `;`, but found `b`"
-  expect outcome("$($x)* $last ;", "a ; ;") == "x=<a> last=;"
+  expect captured_by("$($x)* $last ;", "a ; ;") == "x=<a> last=;"
 }
 
 test "any token closes any repetition" {
   mark = each("*", "+", "?", ",*", ",+")
   (spelled, token) = each(("end", "end"), ("1", "1"), (`"s"`, `"s"`), ("=>", "=>"), ("$*", "*"))
-  expect outcome("$($x){mark} {spelled}", "a {token}") == "x=<a>"
-  expect outcome("$($x){mark} {spelled}", "{token} {token}").ends_with("but found `{token}`")
+  expect captured_by("$($x){mark} {spelled}", "a {token}") == "x=<a>"
+  expect captured_by("$($x){mark} {spelled}", "{token} {token}").ends_with("but found `{token}`")
 }
 
-test outcome {
+test captured_by {
   "$($x)* ; $($y)*", "a ; b ; c"   => "x=<a> y=<b | ; | c>"
   "$($f($($arg)*))* ;", "f(a; b);" => "f=<f> arg=<<a | ; | b>>"
   "$($x)* $(;)?", "a ; b"          => "x=<a | ; | b>"

@@ -1,11 +1,57 @@
-// Compares the matcher with a plain one that tries every way to read the input.
+// Matching a whole input: examples first, and then comparisons with the plain matcher.
 
 import random { Rng }
-import tokenpatterns { Mismatch, Pattern, Refusal, Rule, Tree, capture, expand, render, tokenize }
+import tokenpatterns {
+  Mismatch, Pattern, Position, Refusal, Rule, Token, Tree, capture, expand, render, tokenize,
+}
+import ./helpers/outcomes { captured_by }
 import ./helpers/plain_matcher { Misses, expect_furthest, match_whole }
 import ./helpers/samples { Recipe, Sample }
 import ./helpers/shapes {
   Breadth, Palette, Repeat, Shape, hole_names, is_endless, random_palette, spell,
+}
+
+test "the spec's example is captured" {
+  pattern = `table $name { $($key = $value),* }`
+  expect captured_by(pattern, `table t { a = 1, b = (2 + 3) }`)
+    == "name=t key=<a | b> value=<1 | (2 + 3)>"
+  expect captured_by(pattern, `table t {}`) == "name=t key=<> value=<>"
+}
+
+test captured_by {
+  "", ""                                 => ""
+  "$($k: [$($v)*]);*", "a: [1 2]; b: []" => "k=<a | b> v=<<1 | 2> | <>>"
+  "$($x),* $(,)?", "a, b,"               => "x=<a | b>"
+  "$($x)* $last", "a b c"                => "x=<a | b> last=c"
+  "$($x)? $($y)*", "a b"                 => "x=<a> y=<b>"
+  "$($x),* $($y)*", "a, b c"             => "x=<a | b> y=<c>"
+  "$($x)* ; $($y)*", "a ; b ; c"         => "x=<a> y=<b | ; | c>"
+  "$($k = $($v)+),*", "a = 1 + 2, b = 3" => "k=<a | b> v=<<1 | + | 2> | <3>>"
+  "$($($x),*);*", ""                     => "x=<>"
+  "$($($x),*);+", ""                     => "x=<<>>"
+  "$($($x)*),*", "a,,b"                  => "x=<<a> | <> | <b>>"
+  "$($x),*", "a,"                        => "input:1:2: expected any token or group after this, but the input ends"
+  "$($x)+", ""                           => "expected any token or group, but the input is empty"
+  "$($x)?", "a b"                        => "input:1:3: expected the end of the input, but found `b`"
+  "[$x]", "(a)"                          => "input:1:1: expected `[`, but found `(`"
+  "[$x $y]", "[a] b"                     => "input:1:3: expected any token or group, but found `]`"
+}
+
+test "a token matches by its kind as well as its text" {
+  at = Position { source: Frozen.of("input"), line: 1, column: 1, offset: 0 }
+  input: List<Tree> = [:token(Token { kind: :string, text: "if", at })]
+  expect capture(Pattern(tokenize("if")), input) fails Mismatch { index: 0, .. }
+}
+
+test "tokens that look alike only match if their code points are equal" {
+  expect captured_by("\u{e9}", "\u{e9}") == ""
+  expect captured_by("\u{e9}", "e\u{301}") == "input:1:1: expected `\u{e9}`, but found `e\u{301}`"
+}
+
+test "nested runs that can't match don't take exponential time" {
+  expect captured_by("$($($($x)+)+)+ end", "a ".repeat(2000))
+    == "input:1:3999: expected any token or group or `end` after this, but the input ends"
+  expect captured_by("$(a)? ".repeat(100) + "a ".repeat(100), "a ".repeat(100)) == ""
 }
 
 fn expect_agreement(pattern: Pattern, shapes: [Shape], input: [Tree]) {

@@ -3,6 +3,7 @@
 import tokenpatterns {
   Limit, NoKeyword, Position, Rule, Token, Tree, UseError, expand, expand_program, render, tokenize,
 }
+import ./helpers/outcomes { chain_of, expanded_by, failure_by }
 import /src/trees { flatten }
 
 fn shorthand() -> List<Rule> {
@@ -18,23 +19,11 @@ fn shorthand() -> List<Rule> {
   ]
 }
 
-// The finished program, or else the failure.
-pub fn outcome_by(rules: [Rule], program: Str, limit: Limit = 1000) -> Text {
-  render(expand_program(rules, tokenize(program), limit)) catch e { "{e}" }
-}
-
-fn outcome(program: Str, limit: Limit = 1000) -> Text { outcome_by(shorthand(), program, limit) }
-
-pub fn failure_by(rules: [Rule], program: Str, limit: Limit = 1000) -> UseError {
-  _ = expand_program(rules, tokenize(program), limit) catch UseError(error) { return error }
-  panic("it was expanded")
-}
+fn expanded(program: Str, limit: Limit = 1000) -> Text { expanded_by(shorthand(), program, limit) }
 
 fn failure(program: Str, limit: Limit = 1000) -> UseError {
   failure_by(shorthand(), program, limit)
 }
-
-pub fn chain_of(error: UseError) -> List<Text> { error.chain.map(use => "{use.rule} at {use.at}") }
 
 test "uses are expanded inside brackets and replacements, and captures keep their positions" {
   program = tokenize(`print(twice(1)); unless done { let a = 1 + twice(b); let c = all(p, q, r); }`)
@@ -48,11 +37,11 @@ test "uses are expanded inside brackets and replacements, and captures keep thei
 }
 
 test "a dropped capture is never read, and a string isn't a keyword" {
-  expect outcome(`skip (twice) "twice" x`, each(0, 1000)) == `"twice" x`
+  expect expanded(`skip (twice) "twice" x`, each(0, 1000)) == `"twice" x`
 }
 
 test "single quotes and comments are read as code" {
-  expect outcome("a = 'twice(b)'; // twice(c)") == "a = ' (b + b) '; / / (c + c)"
+  expect expanded("a = 'twice(b)'; // twice(c)") == "a = ' (b + b) '; / / (c + c)"
 }
 
 test "an empty program, or one with no rules, comes back unchanged" {
@@ -69,39 +58,39 @@ test "a token of another kind isn't a keyword, even with the same text" {
 test "the first rule that fits wins, even if a later one would take more" {
   one = Rule.parse("neg $x", "(- $x)")
   two = Rule.parse("neg $x $y", "($x - $y)")
-  expect outcome_by([one, two], "neg a b") == "(- a) b"
-  expect outcome_by([two, one], "neg a b [neg c]") == "(a - b) [(- c)]"
+  expect expanded_by([one, two], "neg a b") == "(- a) b"
+  expect expanded_by([two, one], "neg a b [neg c]") == "(a - b) [(- c)]"
 }
 
 test "a use ends where its pattern's preferred reading does" {
-  expect outcome_by([Rule.parse("say $($w)+", "[$($w)+]")], "say a b") == "[a] b"
-  expect outcome_by([Rule.parse("list $($x),*", "[$($x)*]")], "list a, b, , c") == "[a b],, c"
+  expect expanded_by([Rule.parse("say $($w)+", "[$($w)+]")], "say a b") == "[a] b"
+  expect expanded_by([Rule.parse("list $($x),*", "[$($x)*]")], "list a, b, , c") == "[a b],, c"
 }
 
 test "a list that ends a pattern hides slips, unless it has a closing token" {
   template = "$(set($k, $v));*"
   unclosed = [Rule.parse("vars $($k = $v),*", template)]
-  expect outcome_by(unclosed, "vars a = 1, b: 2") == "set (a, 1), b : 2"
-  expect outcome_by(unclosed, "vars a: 1") == "a : 1"
+  expect expanded_by(unclosed, "vars a = 1, b: 2") == "set (a, 1), b : 2"
+  expect expanded_by(unclosed, "vars a: 1") == "a : 1"
   closed = [Rule.parse("vars $($k = $v),* ;", template)]
-  expect outcome_by(closed, "vars a = 1, b: 2;") == "input:1:14: expected `=`, but found `:`"
+  expect expanded_by(closed, "vars a = 1, b: 2;") == "input:1:14: expected `=`, but found `:`"
 }
 
 test "a hole can take a keyword without the rest of its use, unless that's in brackets" {
   rules = [Rule.parse("twice($x)", "($x + $x)"), Rule.parse("call $f", "$f(0)")]
-  expect outcome_by(rules, "call twice(1)") == "(0 + 0) (1)"
-  expect outcome_by(rules, "call (twice(1))") == "((1 + 1)) (0)"
+  expect expanded_by(rules, "call twice(1)") == "(0 + 0) (1)"
+  expect expanded_by(rules, "call (twice(1))") == "((1 + 1)) (0)"
 }
 
 test "a name that a template writes can clash with one of the program's" {
   rules = [Rule.parse("swap($a, $b)", "tmp = $a; $a = $b; $b = tmp")]
-  expect outcome_by(rules, "swap(tmp, b)") == "tmp = tmp; tmp = b; b = tmp"
+  expect expanded_by(rules, "swap(tmp, b)") == "tmp = tmp; tmp = b; b = tmp"
 }
 
 test "an escaped symbol can be a keyword" {
   rules = [Rule.parse("$$ $x", "env($x)")]
-  expect outcome_by(rules, `f($home, "$home")`) == `f (env (home), "$home")`
-  expect outcome_by(rules, "f($)") == "input:1:4: expected any token or group, but found `)`"
+  expect expanded_by(rules, `f($home, "$home")`) == `f (env (home), "$home")`
+  expect expanded_by(rules, "f($)") == "input:1:4: expected any token or group, but found `)`"
 }
 
 test "a keyword that no rule fits is a mismatch, whose index counts from the keyword" {
@@ -109,18 +98,18 @@ test "a keyword that no rule fits is a mismatch, whose index counts from the key
   expect "{error}" == "input:1:12: expected `(`, but found `)`"
   expect error.problem is :mismatch(mismatch) and mismatch.index == 1
   expect error.chain.is_empty()
-  expect outcome("all(a b)") == "input:1:7: expected `)` or `,`, but found `b`"
+  expect expanded("all(a b)") == "input:1:7: expected `)` or `,`, but found `b`"
 }
 
 test "a mismatch has the furthest point, even if an earlier keyword's rule failed there too" {
   rules = [Rule.parse("k $($x)+ ;", ""), Rule.parse("k a", "")]
-  expect outcome_by(rules, "(k a k b c d)")
+  expect expanded_by(rules, "(k a k b c d)")
     == "input:1:13: expected `;` or any token or group, but found `)`"
 }
 
 test "a rule that read past its use's end still fits at the next keyword" {
   rules = [Rule.parse("k $(!)? $($x $y $z .)?", "[$($x)?]")]
-  expect outcome_by(rules, "k k k ! k a b c .") == "[] [] [] [a]"
+  expect expanded_by(rules, "k k k ! k a b c .") == "[] [] [] [a]"
 }
 
 test "a mismatch has the chain of uses that it arose in" {
@@ -136,8 +125,8 @@ test "a use that has finished isn't in the chain" {
   expect chain_of(failure(`twice(1) unless x { all(p, q) twice }`)) == ["1 at input:1:10"]
 }
 
-test "a template that can't be filled fails as that, whatever the limit" {
-  expect outcome("f(zip [1, 2] [x])", each(0, 1000))
+test "a template that can't be filled fails as that, in its definition, whatever the limit" {
+  expect expanded("f(zip [1, 2] [x])", each(0, 1000))
     == "template:1:2: `$l` has 2 items and `$r` has 1 item, but they're repeated together "
       + "(in the use at input:1:3)"
 }
@@ -146,19 +135,19 @@ test "a failure inside a use comes before a mismatch after it" {
   expect failure("twice((zip [1] [])) twice").problem is :cannot_fill(_)
 }
 
-test "a use in a replacement can't take tokens from after it" {
-  expect outcome("double (1)")
+test "a use in a replacement can't take tokens from after it, and fails at the outer use" {
+  expect expanded("double (1)")
     == "input:1:1: expected `(` after this, but the input ends (in the use at input:1:1)"
 }
 
 test "the limit is summed over the call, and may be reached exactly" {
-  expect outcome("twice(1) twice(2)", each(10, Int.max_value())) == "(1 + 1) (2 + 2)"
-  expect outcome("twice(1) twice(2)", 9)
+  expect expanded("twice(1) twice(2)", each(10, Int.max_value())) == "(1 + 1) (2 + 2)"
+  expect expanded("twice(1) twice(2)", 9)
     == "input:1:10: expansion writes more than 9 tokens and brackets (in the use at input:1:10)"
 }
 
 test "output that's later replaced counts toward the limit" {
-  expect outcome("all(p, q, r)", 15) == "p && q && r"
+  expect expanded("all(p, q, r)", 15) == "p && q && r"
   error = failure("all(p, q, r)", 14)
   expect error.problem is :over_limit(over) and "{over.at}" == "input:1:1" and over.limit == 14
   expect chain_of(error) == ["3 at input:1:1", "3 at input:1:1", "2 at input:1:1"]
@@ -166,10 +155,10 @@ test "output that's later replaced counts toward the limit" {
 
 // test/large_programs.stet runs these with the default limit.
 test "rules that never finish stop at the limit" {
-  expect outcome_by([Rule.parse("again", "[again]")], "go again")
+  expect expanded_by([Rule.parse("again", "[again]")], "go again")
     == "input:1:4: expansion writes more than 1000 tokens and brackets "
       + "(in the use at input:1:4, inside the one at input:1:4)"
-  expect outcome_by([Rule.parse("grow $x", "grow ($x $x)")], "grow a")
+  expect expanded_by([Rule.parse("grow $x", "grow ($x $x)")], "grow a")
     == "input:1:1: expansion writes more than 1000 tokens and brackets "
       + "(in the use at input:1:1, inside the one at input:1:1)"
 }
@@ -178,7 +167,7 @@ test "a rule with no keyword fails any program, but can still be used on a whole
   (pattern, input) =
     each(("$a or $b", "p or q"), ("[$a]", "[p]"), ("$(pub)? fn $a", "fn f"), ("", ""))
   rules = [Rule.parse("twice($x)", ""), Rule.parse(pattern, "")]
-  expect outcome_by(rules, each("", "twice(1)", "twice")) == "rule 1 doesn't begin with a keyword"
+  expect expanded_by(rules, each("", "twice(1)", "twice")) == "rule 1 doesn't begin with a keyword"
   expect expand_program(rules, []) fails NoKeyword { rule: 1 }
   expect expand(rules, tokenize(input)).rule == 1
 }

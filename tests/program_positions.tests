@@ -1,8 +1,7 @@
 // Examples of where expanded code points.
 
-import tokenpatterns {
-  Limit, Position, Rule, Token, Tree, Use, UseError, expand, expand_program, render, tokenize,
-}
+import tokenpatterns { Position, Rule, Token, Tree, Use, expand, expand_program, render, tokenize }
+import ./helpers/outcomes { failure_by }
 import /src/trees { flatten }
 
 fn shorthand() -> List<Rule> {
@@ -11,7 +10,6 @@ fn shorthand() -> List<Rule> {
     Rule.parse("corners", "[origin, origin]"),
     Rule.parse("todo $x", "pass"),
     Rule.parse("twice($x)", "($x + $x)"),
-    Rule.parse("double", "twice"),
     Rule.parse("zip [$($l),*] [$($r),*]", "[$(($l, $r)),*]"),
     Rule.parse("again", "[again]"),
   ]
@@ -25,11 +23,6 @@ fn at_column(column: Int, source: Text = "input") -> Position {
 }
 
 fn at_columns(columns: [Int]) -> List<Position> { columns.map(column => at_column(column)) }
-
-fn failure(program: Str, limit: Limit = 1000) -> UseError {
-  _ = expand_program(shorthand(), tokenize(program), limit) catch UseError(error) { return error }
-  panic("it was expanded")
-}
 
 test "a replacement is at its use's keyword, and what's around it stays put" {
   output = expand_program(shorthand(), tokenize("draw(origin)"))
@@ -53,31 +46,21 @@ test "a keyword that a template spells out passes on the outer use's position" {
 }
 
 test "a chain keeps every use, even where positions repeat" {
-  error = failure("x = corners;", 16)
+  error = failure_by(shorthand(), "x = corners;", 16)
   expect "{error}"
     == "input:1:5: expansion writes more than 16 tokens and brackets "
       + "(in the use at input:1:5, inside the one at input:1:5)"
   expect error.chain == [Use { rule: 1, at: at_column(5) }, Use { rule: 0, at: at_column(5) }]
 
   // test/large_programs.stet runs this with the default limit.
-  expect failure("go again", 30).chain == List.filled(11, Use { rule: 6, at: at_column(4) })
+  expect failure_by(shorthand(), "go again", 30).chain
+    == List.filled(11, Use { rule: 5, at: at_column(4) })
 }
 
 test "a dropped capture leaves no position behind" {
   output = expand_program(shorthand(), tokenize("a todo (origin) b"))
   expect render(output) == "a pass b"
   expect positions(output) == at_columns([1, 3, 17])
-}
-
-test "a mismatch in what a template spells out is at the use" {
-  expect "{failure("double (1)")}"
-    == "input:1:1: expected `(` after this, but the input ends (in the use at input:1:1)"
-}
-
-test "a template that can't be filled is reported in its definition" {
-  expect "{failure("f(zip [1, 2] [x])")}"
-    == "template:1:2: `$l` has 2 items and `$r` has 1 item, but they're repeated together "
-      + "(in the use at input:1:3)"
 }
 
 test "matching once gives the template's positions, even after a program was expanded" {

@@ -4,45 +4,41 @@
 import tokenpatterns {
   Capture, Captures, Kind, Mismatch, Pattern, Refusal, Rule, Token, capture, expand, tokenize,
 }
+import ./helpers/outcomes { captured_by }
 import ./helpers/plain_matcher { Misses, match_whole }
 import ./helpers/samples { Recipe, Sample }
 import ./helpers/shapes { Breadth, Shape, first_token, is_endless, spell }
 
 const table_pattern: Str = `table $name { $($key = $($value)+),* }`
 
-// The captures as they print, or else the failure.
-pub fn outcome(pattern: Str, input: Str) -> Text {
-  captures = capture(Pattern(tokenize(pattern)), tokenize(input)) catch e { return "{e}" }
-  captures.map((name, captured) => "{name}={captured}").join(" ")
-}
-
 test "a mistyped pair isn't read as part of the value before it" {
-  expect outcome(table_pattern, `table t { a = 1, b: 2, c = 3 }`)
+  expect captured_by(table_pattern, `table t { a = 1, b: 2, c = 3 }`)
     == "input:1:19: expected `=`, but found `:`"
 }
 
 test "a value with a bare separator needs brackets" {
-  expect outcome(table_pattern, `table t { a = Map<A, B> }`)
+  expect captured_by(table_pattern, `table t { a = Map<A, B> }`)
     == "input:1:23: expected `=`, but found `>`"
-  expect outcome(table_pattern, `table t { a = -1, b = f(x, y), c = "," }`)
+  expect captured_by(table_pattern, `table t { a = -1, b = f(x, y), c = "," }`)
     == `name=t key=<a | b | c> value=<<- | 1> | <f | (x, y)> | <",">>`
 }
 
 test "a missing separator isn't noticed" {
-  expect outcome(table_pattern, `table t { a = 1 b = 2 }`)
+  expect captured_by(table_pattern, `table t { a = 1 b = 2 }`)
     == "name=t key=<a> value=<<1 | b | = | 2>>"
 }
 
 test "a trailing separator has to be in the pattern" {
   input = `table t { a = 1, b = 2, }`
-  expect outcome(table_pattern, input) == "input:1:25: expected any token or group, but found `}`"
-  expect outcome(`table $name { $($key = $($value)+),* $(,)? }`, input)
+  expect captured_by(table_pattern, input)
+    == "input:1:25: expected any token or group, but found `}`"
+  expect captured_by(`table $name { $($key = $($value)+),* $(,)? }`, input)
     == "name=t key=<a | b> value=<<1> | <2>>"
 }
 
 test "a mismatch names the separator that stopped a hole" {
   input = `table t { a = , b = 2 }`
-  expect outcome(table_pattern, input)
+  expect captured_by(table_pattern, input)
     == "input:1:15: expected a token or group other than `,`, but found `,`"
   expect capture(Pattern(tokenize(table_pattern)), tokenize(input)) fails Mismatch {
     index: 5,
@@ -50,15 +46,15 @@ test "a mismatch names the separator that stopped a hole" {
     ..,
   }
 
-  expect outcome("$($($x),+);+", "a, ;; b")
+  expect captured_by("$($($x),+);+", "a, ;; b")
     == "input:1:4: expected a token or group other than `;`, but found `;`"
-  expect outcome("$($($w)+)and+", "p and and")
+  expect captured_by("$($($w)+)and+", "p and and")
     == "input:1:7: expected a token or group other than `and`, but found `and`"
-  expect outcome("$($x),*", ", a")
+  expect captured_by("$($x),*", ", a")
     == "input:1:1: expected a token or group other than `,` or the end of the input, but found `,`"
 }
 
-test outcome {
+test captured_by {
   "$($($x),+);+", "a, b; c"            => "x=<<a | b> | <c>>"
   "$($f($($arg)*)),*", "f(a, b), g(c)" => "f=<f | g> arg=<<a | , | b> | <c>>"
   "$($x, $y),*", "a, b, c, d"          => "x=<a | c> y=<b | d>"
@@ -94,7 +90,7 @@ test "a hole is bound by every list around it, however deep they nest" {
   endings = List.filled_by(200, level => ")s{level}+")
   pattern = "$(".repeat(200) + "$x" + endings.join("")
   separator = "s{each(0..200)}"
-  expect outcome(pattern, separator)
+  expect captured_by(pattern, separator)
     == "input:1:1: expected a token or group other than `{separator}`, but found `{separator}`"
 }
 
