@@ -132,7 +132,7 @@ pub fn expand(choices: [Rule], input: [Tree]) -> Expansion fails Mismatch | Fill
   claim terminates
   claim never panics except ["deep recursion", matcher.visit_number]
 
-  rules.expand(choices, input)
+  rules.expand_once(choices, input)
 }
 
 // Matches one pattern against all of the input, for a caller that needs no template.
@@ -186,7 +186,7 @@ pub fn expand_program(choices: [Rule], program: [Tree], limit: Limit = 1_000_000
 
   // Anything that isn't one of the program's own tokens or brackets is at one of its keywords.
   claim if succeeds {
-    positions.point_into(trees.lexemes_of(result), trees.lexemes_of(program), choices)
+    positions.originate_in(trees.lexemes_of(result), trees.lexemes_of(program), choices)
   }
 
   // It fails whenever a rule has no keyword, and otherwise only if the program has one.
@@ -201,5 +201,5 @@ pub fn expand_program(choices: [Rule], program: [Tree], limit: Limit = 1_000_000
   claim terminates
   claim never panics except ["deep recursion", matcher.visit_number]
 
-  programs.expand(choices, program, limit)
+  programs.expand_uses(choices, program, limit)
 }

@@ -1,7 +1,7 @@
 // The tokens that a hole may not take, which are the separators and closing tokens of the
 // repetitions that it's in.
 
-import ./syntax { listed }
+import ./syntax { token_if_any }
 import ./trees { Token, is_among }
 
 // A pattern may have many holes inside many repetitions. So holes share one list of delimiters,
@@ -23,7 +23,7 @@ pub fn Delimiters.new() -> Delimiters { Delimiters {} }
 
 // Returns these and the token, if there is one.
 pub fn Delimiters.including(self, token: Token?) -> Delimiters {
-  claim result.tokens == @tokens + listed(token)
+  claim result.tokens == @tokens + token_if_any(token)
 
   delimiter = token else return self
   var sorted = copy @sorted.value

@@ -98,9 +98,9 @@ fn search(
   claim old furthest.piece <= furthest.piece <= max(old furthest.piece, pieces.size)
   claim terminates
 
-  // The search never takes exponential time. It runs through the program at most twice from the
-  // start, and from each branch of each fork at each piece.
-  claim fetch.calls.size <= (2 * fork_visits + 1) * 2 * pattern.program.size
+  // The search never takes exponential time. It runs through the instructions at most twice from
+  // the start, and from each branch of each fork at each piece.
+  claim fetch.calls.size <= (2 * fork_visits + 1) * 2 * pattern.instructions.size
 
   var step = Step { instruction: 0, piece: start }, trail = List<Step>(), retries = List<Retry>()
 
@@ -112,10 +112,10 @@ fn search(
   spec var jumped_at = -1
 
   proof depth_at_start(pieces, start)
-  while step.instruction < pattern.program.size {
+  while step.instruction < pattern.instructions.size {
     spec branches_left = 2 * untried(visits.tried, fork_visits) + retries.size
-    spec fetches_left = (2 * branches_left + 1 + Int(jumped_at == -1)) * pattern.program.size
-      - min(step.instruction, pattern.program.size)
+    spec fetches_left = (2 * branches_left + 1 + Int(jumped_at == -1)) * pattern.instructions.size
+      - min(step.instruction, pattern.instructions.size)
 
     // The trail is a path to this instruction, and each capture has a tree that it may take.
     invariant is_trail(pattern, trail)
@@ -147,13 +147,22 @@ fn search(
     invariant visits.first <= start <= step.piece <= pieces.size
     invariant every retry in retries { start <= retry.step.piece <= pieces.size }
     invariant jumped_at == -1
-      or (pattern.program.get(jumped_at) is some(:jump(target))
+      or (pattern.instructions.get(jumped_at) is some(:jump(target))
         and target <= step.instruction < jumped_at
-        and every between in target..step.instruction { pattern.program[between] is not :fork(_) })
-    invariant fetch.calls.size + fetches_left <= (2 * fork_visits + 1) * 2 * pattern.program.size
+        and every between in target..step.instruction {
+          pattern.instructions[between] is not :fork(_)
+        })
+
+    invariant fetch.calls.size + fetches_left
+      <= (2 * fork_visits + 1) * 2 * pattern.instructions.size
     decreases fetches_left
 
-    prove keeps_scope(pattern.program, pattern.scopes, pattern.depths.values(), step.instruction)
+    prove keeps_scope(
+      pattern.instructions,
+      pattern.scopes,
+      pattern.depths.values(),
+      step.instruction,
+    )
     proof depth_after_piece(pieces, start, step.piece, pattern.scopes[step.instruction].brackets)
     spec tried_before = visits.tried
     next: Step? = match fetch(pattern, step) {
@@ -197,13 +206,13 @@ fn search(
       :jump(instruction) => Step { ..step, instruction }
     }
 
-    proof if pattern.program[step.instruction] is :fork(fork) {
+    proof if pattern.instructions[step.instruction] is :fork(fork) {
       visit = (step.piece - visits.first) * pattern.fork_count + fork.number
       prove visit < fork_visits
       one_more_tried(tried_before, visits.tried, visit, fork_visits)
     }
 
-    spec jumped_at = match pattern.program[step.instruction] {
+    spec jumped_at = match pattern.instructions[step.instruction] {
       :jump(_) => Int(step.instruction)
       :fork(_) => -1
       else => if next is none { -1 } else { jumped_at }
@@ -227,10 +236,10 @@ fn visit_number(pattern: Pattern, fork: Fork, piece: Size) -> Size {
 
 // This is a function so that a claim can count its calls.
 inline fn fetch(pattern: Pattern, step: Step) -> read Instruction {
-  require step.instruction < pattern.program.size
+  require step.instruction < pattern.instructions.size
   from pattern
 
-  pattern.program[step.instruction]
+  pattern.instructions[step.instruction]
 }
 
 // If the input has what's expected at `index`, returns the index of the piece after that.
@@ -270,8 +279,13 @@ fn collect(pattern: Pattern, pieces: [Piece], trail: [Step]) -> Captures {
 
     invariant every hole, stack in stacks { stack_avoids(stack, pattern.delimiters[hole].tokens) }
 
-    prove keeps_scope(pattern.program, pattern.scopes, pattern.depths.values(), step.instruction)
-    match pattern.program[step.instruction] {
+    prove keeps_scope(
+      pattern.instructions,
+      pattern.scopes,
+      pattern.depths.values(),
+      step.instruction,
+    )
+    match pattern.instructions[step.instruction] {
       :capture(hole) => add_to_top(edit stacks[hole], :one(tree_at(pieces[step.piece])))
       :enter(holes) => {
         entered_at.push(step.piece)
@@ -342,14 +356,14 @@ spec fn is_in_step(pattern: Pattern, pieces: [Piece], start: Int, step: Step) ->
 // Each step enters, leaves or captures, in the scope that the steps before it led to.
 spec fn is_trail(pattern: Pattern, trail: [Step]) -> Bool {
   every index, step in trail {
-    pattern.program.get(step.instruction) is some(:capture(_) | :enter(_) | :leave(_, _))
+    pattern.instructions.get(step.instruction) is some(:capture(_) | :enter(_) | :leave(_, _))
       and scope_at(pattern, step.instruction) == scope_after(pattern, trail, index)
   }
 }
 
 // If the step captures, there's a tree at its piece, which isn't one of the hole's delimiters.
 spec fn captures_a_tree(pattern: Pattern, pieces: [Piece], step: Step) -> Bool {
-  if pattern.program.get(step.instruction) is some(:capture(hole)) {
+  if pattern.instructions.get(step.instruction) is some(:capture(hole)) {
     match pieces.get(step.piece) {
       some(:token(token)) =>
         pattern.delimiters.get(hole) is some(delimiters) and not is_among(token, delimiters.tokens)

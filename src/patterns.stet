@@ -4,7 +4,7 @@ import ./refusal { Refusal, max_nesting }
 import ./delimiters { Delimiters }
 import ./syntax {
   Element, Mark, Repetition, element_count, first_literal, height, hole_names, hole_delimiters,
-  listed,
+  token_if_any,
 }
 import ./trees { Bracket, Kind, Token, Tree }
 import ./well_formed { Scope, Span, keeps_scope, loops_by_forks }
@@ -14,21 +14,23 @@ pub type Pattern {
   pub readonly depths: Map<Text, Size>,
   // What each hole may not take, by its number.
   internal readonly delimiters: List<Delimiters>,
-  internal readonly program: List<Instruction>,
+  internal readonly instructions: List<Instruction>,
   internal readonly fork_count: Size,
   internal readonly scopes: ProofOnly<List<Scope>>,
 }
   claim @delimiters.size == @depths.size
-  claim @scopes.size == @program.size + 1
+  claim @scopes.size == @instructions.size + 1
   claim @scopes.first() == Scope {} and @scopes.last() == Scope { finished: @depths.size }
-  claim every at in 0..@program.size { keeps_scope(@program, @scopes, @depths.values(), at) }
-  claim every at in 0..@program.size { loops_by_forks(@program, @fork_count, at) }
+  claim every at in 0..@instructions.size {
+    keeps_scope(@instructions, @scopes, @depths.values(), at)
+  }
+  claim every at in 0..@instructions.size { loops_by_forks(@instructions, @fork_count, at) }
 
 // A pattern that's partly compiled.
 type Compiler {
   depths: Map<Text, Size> = Map(),
   delimiters: List<Delimiters> = [],
-  program: List<Instruction> = [],
+  instructions: List<Instruction> = [],
   fork_count: Size = 0,
   scopes: ProofOnly<List<Scope>> = proof_only([Scope {}]),
 }
@@ -64,7 +66,7 @@ pub fn Pattern.new(trees: [Tree]) -> Pattern fails Refusal {
   }
 
   claim if succeeds {
-    result.fork_count <= result.program.size <= 6 * element_count(syntax.parse(trees)) + 1
+    result.fork_count <= result.instructions.size <= 6 * element_count(syntax.parse(trees)) + 1
   }
 
   claim terminates
@@ -73,13 +75,13 @@ pub fn Pattern.new(trees: [Tree]) -> Pattern fails Refusal {
   var compiler = Compiler {}
   compiler.compile(syntax.parse(trees), 0, Delimiters())
   compiler.emit(:require_next(:end_of_input))
-  Compiler { depths, delimiters, program, fork_count, scopes } = take compiler
-  Pattern { depths, delimiters, program, fork_count, scopes }
+  Compiler { depths, delimiters, instructions, fork_count, scopes } = take compiler
+  Pattern { depths, delimiters, instructions, fork_count, scopes }
 }
 
 // The kind and text of the token that the pattern begins with, if it spells one out.
 internal fn Pattern.keyword(self) -> (Kind, Text)? {
-  if @program.first() is some(:require_next(:token(kind, text))) { (kind, text) } else { none }
+  if @instructions.first() is some(:require_next(:token(kind, text))) { (kind, text) } else { none }
 }
 
 // `around` has the delimiters of the repetitions around the elements, back to the nearest brackets.
@@ -98,7 +100,7 @@ fn Compiler.compile(edit self, elements: [Element], depth: Size, around: Delimit
 
   claim if succeeds { @extends(old self, depth) }
   claim if succeeds {
-    @program.size <= old @program.size + 6 * element_count(elements)
+    @instructions.size <= old @instructions.size + 6 * element_count(elements)
   }
 
   // `around` and the next closing token, once a repetition has needed them. The repetitions before
@@ -110,7 +112,7 @@ fn Compiler.compile(edit self, elements: [Element], depth: Size, around: Delimit
       == tokens_of(old @delimiters)
         + hole_delimiters(elements[..index], around.tokens, first_literal(elements[index..]))
     invariant if closed is some(known) {
-      known.tokens == around.tokens + listed(first_literal(elements[index..]))
+      known.tokens == around.tokens + token_if_any(first_literal(elements[index..]))
     }
 
     invariant @extends(old self, depth)
@@ -168,12 +170,12 @@ fn Compiler.compile_repetition(edit self, repetition: Repetition, depth: Size, a
   claim if succeeds {
     tokens_of(@delimiters)
       == tokens_of(old @delimiters)
-        + hole_delimiters(repetition.body, around.tokens + listed(repetition.separator), none)
+        + hole_delimiters(repetition.body, around.tokens + token_if_any(repetition.separator), none)
   }
 
   claim if succeeds { @extends(old self, depth) }
   claim if succeeds {
-    @program.size <= old @program.size + 6 + 6 * element_count(repetition.body)
+    @instructions.size <= old @instructions.size + 6 + 6 * element_count(repetition.body)
   }
 
   if could_repeat_forever(repetition) {
@@ -189,7 +191,7 @@ fn Compiler.compile_repetition(edit self, repetition: Repetition, depth: Size, a
 
   var forks = List<Size>()
   if repetition.mark != :one_or_more { forks.push(@reserve()) }
-  body = @program.size
+  body = @instructions.size
   @compile(repetition.body, depth + 1, around.including(repetition.separator))
   if repetition.mark != :zero_or_one {
     forks.push(@reserve())
@@ -198,41 +200,41 @@ fn Compiler.compile_repetition(edit self, repetition: Repetition, depth: Size, a
     @emit(:jump(body))
   }
 
-  exit = @program.size
-  spec unpatched = @program
+  exit = @instructions.size
+  spec unpatched = @instructions
   spec earlier_forks = @fork_count
   for index, at in forks {
-    invariant @program.size == exit and @fork_count == earlier_forks + index
+    invariant @instructions.size == exit and @fork_count == earlier_forks + index
     invariant every i in 0..exit {
       if forks[..index].has(i) {
-        @program[i] is :fork(fork)
+        @instructions[i] is :fork(fork)
           and fork.number < @fork_count
           and (fork.preferred == exit or fork.preferred == i + 1)
           and (fork.fallback == exit or fork.fallback == i + 1)
       } else {
-        @program[i] == unpatched[i]
+        @instructions[i] == unpatched[i]
       }
     }
 
     (preferred, fallback) = if is_bare_run(repetition) { (exit, at + 1) } else { (at + 1, exit) }
-    @program[at] = :fork(Fork { number: @fork_count, preferred, fallback })
+    @instructions[at] = :fork(Fork { number: @fork_count, preferred, fallback })
     @fork_count += 1
   }
 
   holes = Holes { first: first_hole, end: @depths.size }
-  @program[entrance] = :enter(holes)
+  @instructions[entrance] = :enter(holes)
   @emit(:leave(holes, repetition.mark))
 }
 
 fn Compiler.emit(edit self, take instruction: Instruction) {
   @scopes = proof_only(@scopes + [@scope().after(instruction)])
-  @program.push(instruction)
+  @instructions.push(instruction)
 }
 
 // Leaves room for an instruction that depends on what comes after it, and returns its index.
 fn Compiler.reserve(edit self) -> Size {
   @emit(:jump(0))
-  @program.size - 1
+  @instructions.size - 1
 }
 
 // `$($x)*` and `$($x)+` match almost anything, so they stop as soon as they can. If they were
@@ -274,8 +276,8 @@ spec fn Compiler.scope(self) -> Scope { @scopes.last() else Scope {} }
 
 // It's inside `depth` repetitions, each of which has the next `hole_count` holes.
 spec fn Compiler.is_ready_for(self, hole_count: Int, depth: Int) -> Bool {
-  @scopes.size == @program.size + 1
-    and @fork_count <= @program.size
+  @scopes.size == @instructions.size + 1
+    and @fork_count <= @instructions.size
     and @scope().brackets >= 0
     and @scope().open.size == depth
     and (depth > 0 or @scope().finished == @depths.size)
@@ -286,13 +288,13 @@ spec fn Compiler.is_ready_for(self, hole_count: Int, depth: Int) -> Bool {
 
 // It has added some whole elements to what it had before, and their instructions are well formed.
 spec fn Compiler.extends(self, before: Compiler, depth: Int) -> Bool {
-  start = before.program.size
-  before.program.is_prefix_of(@program)
+  start = before.instructions.size
+  before.instructions.is_prefix_of(@instructions)
     and before.scopes.is_prefix_of(@scopes)
     and before.depths.values().is_prefix_of(@depths.values())
     and keeps_depths(before.depths, @depths)
-    and 0 <= @fork_count - before.fork_count <= @program.size - start
-    and @scopes.size == @program.size + 1
+    and 0 <= @fork_count - before.fork_count <= @instructions.size - start
+    and @scopes.size == @instructions.size + 1
     and @scope()
       == (if depth == 0 {
         Scope { ..before.scope(), finished: @depths.size }
@@ -300,10 +302,12 @@ spec fn Compiler.extends(self, before: Compiler, depth: Int) -> Bool {
         before.scope()
       })
     and every hole in before.depths.size..@depths.size { @depths.values()[hole] >= depth }
-    and every at in start..@program.size { keeps_scope(@program, @scopes, @depths.values(), at) }
-    and every at in start..@program.size { loops_by_forks(@program, @fork_count, at) }
-    and every at in start..@program.size {
-      if @program[at] is :jump(target) { target >= start }
+    and every at in start..@instructions.size {
+      keeps_scope(@instructions, @scopes, @depths.values(), at)
+    }
+    and every at in start..@instructions.size { loops_by_forks(@instructions, @fork_count, at) }
+    and every at in start..@instructions.size {
+      if @instructions[at] is :jump(target) { target >= start }
     }
 }
 

@@ -66,21 +66,21 @@ pub spec fn has_keyword_at(source: [Lexeme], at: Position, rules: [Rule]) -> Boo
 }
 
 // Each lexeme is one of the source's, position and all, or is where the source has a keyword.
-pub spec fn point_into(lexemes: [Lexeme], source: [Lexeme], rules: [Rule]) -> Bool {
+pub spec fn originate_in(lexemes: [Lexeme], source: [Lexeme], rules: [Rule]) -> Bool {
   opaque
   every lexeme in lexemes {
     source.has(lexeme) or has_keyword_at(source, lexeme.at(), rules)
   }
 }
 
-pub proof fn pointing_is_transitive(
+pub proof fn origins_are_transitive(
   last: [Lexeme],
   middle: [Lexeme],
   first: [Lexeme],
   rules: [Rule],
 ) {
-  require point_into(last, middle, rules), point_into(middle, first, rules)
-  claim point_into(last, first, rules)
+  require originate_in(last, middle, rules), originate_in(middle, first, rules)
+  claim originate_in(last, first, rules)
 }
 
 proof fn subtree_has_no_other_lexemes(tree: Tree, trees: [Tree]) {

@@ -6,7 +6,7 @@ import ./filling { FillError }
 import ./keywords { NoKeyword, first_without_keyword, has_keyword, is_keyword, keywords_of }
 import ./matcher
 import ./mismatch { Mismatch }
-import ./positions { point_into, pointing_is_transitive }
+import ./positions { originate_in, origins_are_transitive }
 import ./rules { Rule, total_written }
 import ./scanning { Segment, Use, has_mismatch, plain_lexemes, replaces_only_uses, scan }
 import ./trees { Lexeme, Position, Tree, lexemes_of, nest }
@@ -45,10 +45,10 @@ UseError is Shown {
 type Pending { segment: Segment, depth: Size }
 
 // This doesn't recurse, since only the limit bounds how deep uses nest.
-pub fn expand(rules: [Rule], program: [Tree], limit: Limit) -> List<Tree>
+pub fn expand_uses(rules: [Rule], program: [Tree], limit: Limit) -> List<Tree>
     fails NoKeyword | UseError {
   claim if succeeds { not has_keyword(result, rules) }
-  claim if succeeds { point_into(lexemes_of(result), lexemes_of(program), rules) }
+  claim if succeeds { originate_in(lexemes_of(result), lexemes_of(program), rules) }
   claim if succeeds {
     segments = scan(rules, keywords_of(rules), program)
     not has_mismatch(segments) and replaces_only_uses(segments, lexemes_of(result))
@@ -66,7 +66,7 @@ pub fn expand(rules: [Rule], program: [Tree], limit: Limit) -> List<Tree>
   keywords = keywords_of(rules)
   var output = List<Lexeme>(), stack = List<Pending>(), chain = List<Use>()
   var budget = Budget { left: limit }
-  read_next(edit stack, scan(rules, keywords, program), 0)
+  push_segments(edit stack, scan(rules, keywords, program), 0)
 
   // The program's own segments, and how many of them have been read.
   spec outermost = unread(stack)
@@ -87,10 +87,10 @@ pub fn expand(rules: [Rule], program: [Tree], limit: Limit) -> List<Tree>
     invariant done + stack.size == outermost.size or outermost.get(done - 1) is some(:use(_, _, _))
     invariant not has_mismatch(outermost[..done]) and replaces_only_uses(outermost[..done], output)
 
-    // All that's written, or is about to be, points into the program.
-    invariant point_into(output, lexemes_of(program), rules)
+    // All that's written, or is about to be, originates in the program.
+    invariant originate_in(output, lexemes_of(program), rules)
     invariant every segment in unread(stack) {
-      point_into(segment.replacement(rules), lexemes_of(program), rules)
+      originate_in(segment.replacement(rules), lexemes_of(program), rules)
     }
 
     // A replacement either spends some of the budget, or adds nothing to the stack.
@@ -98,7 +98,7 @@ pub fn expand(rules: [Rule], program: [Tree], limit: Limit) -> List<Tree>
 
     spec done = max(done, outermost.size - stack.size)
     prove identical(unread(stack + [next]), [next.segment] + unread(stack))
-    prove point_into(next.segment.replacement(rules), lexemes_of(program), rules)
+    prove originate_in(next.segment.replacement(rules), lexemes_of(program), rules)
     chain.truncate(next.depth)
     match take next.segment {
       :plain(lexeme) => output.push(lexeme)
@@ -114,9 +114,9 @@ pub fn expand(rules: [Rule], program: [Tree], limit: Limit) -> List<Tree>
         segments = scan(rules, keywords, replacement)
         proof inserting_keeps_balance(output, plain_lexemes(segments), plain_lexemes(unread(stack)))
         prove every segment in segments {
-          point_into(segment.replacement(rules), lexemes_of(program), rules)
+          originate_in(segment.replacement(rules), lexemes_of(program), rules)
         } by {
-          pointing_is_transitive(
+          origins_are_transitive(
             segment.replacement(rules),
             lexemes_of(replacement),
             lexemes_of(program),
@@ -124,7 +124,7 @@ pub fn expand(rules: [Rule], program: [Tree], limit: Limit) -> List<Tree>
           )
         }
 
-        read_next(edit stack, segments, chain.size)
+        push_segments(edit stack, segments, chain.size)
       }
     }
   }
@@ -135,7 +135,7 @@ pub fn expand(rules: [Rule], program: [Tree], limit: Limit) -> List<Tree>
 }
 
 // Puts the segments on the stack, with the first one on top.
-fn read_next(edit stack: List<Pending>, take segments: List<Segment>, depth: Size) {
+fn push_segments(edit stack: List<Pending>, take segments: List<Segment>, depth: Size) {
   claim identical(unread(stack), old segments + unread(old stack))
 
   segments.reverse()

@@ -145,7 +145,7 @@ internal fn Rule.fill_within(
 // `rule` is the index of the rule that matched.
 pub data Expansion { rule: Size, captures: Captures, output: List<Tree> }
 
-pub fn expand(rules: [Rule], input: [Tree]) -> Expansion fails Mismatch | FillError {
+pub fn expand_once(rules: [Rule], input: [Tree]) -> Expansion fails Mismatch | FillError {
   claim if succeeds {
     result.rule < rules.size
       and attempt(rules[result.rule].pattern, flatten(input)) is :matched(captured)

@@ -6,7 +6,7 @@ import ./captures { Captures, are_drawn_from, are_nested_as, take_none_of }
 import ./keywords { Keywords, are_keywords_of, has_keyword, is_keyword }
 import ./matcher { Prefix, Visits, attempt_from }
 import ./mismatch { Furthest, Mismatch }
-import ./positions { has_keyword_at, point_into }
+import ./positions { has_keyword_at, originate_in }
 import ./rules { Rule, replacement_is_captured_or_at_site }
 import ./trees { Lexeme, Piece, Position, Tree, flatten, lexemes_of, skips_stay_inside, trees_at }
 
@@ -83,7 +83,7 @@ pub fn scan(rules: [Rule], keywords: Keywords, trees: [Tree]) -> List<Segment> {
   proved require are_keywords_of(keywords, rules)
   claim every segment in result { segment.suits(rules) }
   claim every segment in result {
-    point_into(segment.replacement(rules), lexemes_of(trees), rules)
+    originate_in(segment.replacement(rules), lexemes_of(trees), rules)
   }
 
   claim has_mismatch(result) or source_of(result) == lexemes_of(trees)
@@ -100,7 +100,7 @@ pub fn scan(rules: [Rule], keywords: Keywords, trees: [Tree]) -> List<Segment> {
   while at < pieces.size {
     invariant every segment in segments { segment.suits(rules) }
     invariant every segment in segments {
-      point_into(segment.replacement(rules), lexemes_of(trees), rules)
+      originate_in(segment.replacement(rules), lexemes_of(trees), rules)
     }
 
     invariant (every segment in segments { segment is :plain(_) }) or has_keyword(trees, rules)
@@ -116,7 +116,7 @@ pub fn scan(rules: [Rule], keywords: Keywords, trees: [Tree]) -> List<Segment> {
         :matched(rule, prefix) => {
           proof replacement_is_captured_or_at_site(rules[rule], prefix.captures, token.at, trees)
           prove has_keyword_at(lexemes_of(trees), token.at, rules)
-          prove point_into(
+          prove originate_in(
             rules[rule].lexemes_due_at(prefix.captures, token.at),
             lexemes_of(trees),
             rules,
@@ -131,7 +131,7 @@ pub fn scan(rules: [Rule], keywords: Keywords, trees: [Tree]) -> List<Segment> {
         }
       }
     } else {
-      prove point_into([lexemes_of(trees)[at]], lexemes_of(trees), rules)
+      prove originate_in([lexemes_of(trees)[at]], lexemes_of(trees), rules)
       segments.push(:plain(pieces[at].lexeme()))
       at += 1
     }

@@ -47,12 +47,15 @@ pub spec fn hole_delimiters(elements: [Element], around: [Token], next: Token?) 
     :literal(_) => before
     :hole(_) => before + [around]
     :brackets(inner) => before + hole_delimiters(inner.body, [], none)
-    :repetition(inner) =>
-      before + hole_delimiters(inner.body, around + listed(next) + listed(inner.separator), none)
+    :repetition(inner) => before + hole_delimiters(
+      inner.body,
+      around + token_if_any(next) + token_if_any(inner.separator),
+      none,
+    )
   }
 }
 
-pub spec fn listed(token: Token?) -> [Token] {
+pub spec fn token_if_any(token: Token?) -> [Token] {
   if token is some(one) { [one] } else { [] }
 }
 

@@ -4,12 +4,12 @@ import ./patterns { Holes, Instruction }
 
 // A fork has one of the pattern's numbers. A jump goes back to before a fork, and not into the
 // middle of another loop. So the search can't go round without passing a fork.
-pub spec fn loops_by_forks(program: [Instruction], fork_count: Int, at: Int) -> Bool {
-  match program.get(at) {
+pub spec fn loops_by_forks(instructions: [Instruction], fork_count: Int, at: Int) -> Bool {
+  match instructions.get(at) {
     some(:fork(fork)) => fork.number < fork_count
-    some(:jump(target)) => (any between in target..at { program[between] is :fork(_) })
+    some(:jump(target)) => (any between in target..at { instructions[between] is :fork(_) })
       and every between in target..at {
-        if program[between] is :jump(inner) { inner >= target }
+        if instructions[between] is :jump(inner) { inner >= target }
       }
     else => true
   }
@@ -46,8 +46,13 @@ pub spec fn Scope.after(self, instruction: Instruction) -> Scope {
 // `scopes` has each instruction's scope, and then the one at the end. Every path to an instruction
 // arrives in that scope, so repetitions are left in the order that they nest, and a hole is
 // captured at its depth.
-pub spec fn keeps_scope(program: [Instruction], scopes: [Scope], depths: [Size], at: Int) -> Bool {
-  instruction = program.get(at) else return false
+pub spec fn keeps_scope(
+  instructions: [Instruction],
+  scopes: [Scope],
+  depths: [Size],
+  at: Int,
+) -> Bool {
+  instruction = instructions.get(at) else return false
   scope = scopes.get(at) else return false
   scopes.get(at + 1) == scope.after(instruction) and match instruction {
     :require_next(:close(_)) => scope.brackets > 0
