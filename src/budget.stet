@@ -2,8 +2,8 @@
 
 import ./captures { Captures }
 import ./filling {
-  FillError, all_have_length, allows, current, is_even, keeps_marks, lexemes_due, lexemes_of_rounds,
-  longest, round_count,
+  FillError, can_fill, can_fill_rounds, current, lexemes_due, lexemes_of_rounds, longest,
+  round_count,
 }
 import ./parts { has_parts, has_rounds }
 import ./syntax { Element, Repetition }
@@ -31,8 +31,7 @@ pub spec fn Budget.has_spent(self, before: Budget, count: Int) -> Bool {
 pub fn Budget.pay_for(edit self, elements: [Element], captures: Captures, rounds: [Int])
     fails FillError {
   proved require has_parts(elements, captures, rounds)
-  claim succeeds
-    == (is_even(elements, captures, rounds) and keeps_marks(elements, captures, rounds))
+  claim succeeds == can_fill(elements, captures, rounds)
   claim if succeeds {
     @has_spent(old self, lexemes_due(elements, captures, rounds, none).size)
   }
@@ -58,12 +57,7 @@ fn Budget.pay_for_rounds(edit self, repetition: Repetition, captures: Captures, 
   spec count = longest(repetition.body, captures, rounds)
 
   proved require has_rounds(repetition, captures, rounds)
-  claim succeeds
-    == (all_have_length(repetition.body, captures, rounds, count)
-      and allows(repetition.mark, count)
-      and every round in 0..count { is_even(repetition.body, captures, rounds + [round]) }
-      and every round in 0..count { keeps_marks(repetition.body, captures, rounds + [round]) })
-
+  claim succeeds == can_fill_rounds(repetition, captures, rounds)
   claim if succeeds {
     @has_spent(old self, lexemes_of_rounds(repetition, captures, rounds, none, count).size)
   }

@@ -37,8 +37,7 @@ pub fn fill(
   edit output: List<Tree>,
 ) fails FillError {
   proved require has_parts(elements, captures, rounds)
-  claim succeeds
-    == (is_even(elements, captures, rounds) and keeps_marks(elements, captures, rounds))
+  claim succeeds == can_fill(elements, captures, rounds)
   claim if succeeds {
     lexemes_of(output) == lexemes_of(old output) + lexemes_due(elements, captures, rounds, site)
   }
@@ -75,12 +74,7 @@ fn fill_rounds(
   spec count = longest(repetition.body, captures, rounds)
 
   proved require has_rounds(repetition, captures, rounds)
-  claim succeeds
-    == (all_have_length(repetition.body, captures, rounds, count)
-      and allows(repetition.mark, count)
-      and every round in 0..count { is_even(repetition.body, captures, rounds + [round]) }
-      and every round in 0..count { keeps_marks(repetition.body, captures, rounds + [round]) })
-
+  claim succeeds == can_fill_rounds(repetition, captures, rounds)
   claim if succeeds {
     lexemes_of(output)
       == lexemes_of(old output) + lexemes_of_rounds(repetition, captures, rounds, site, count)
@@ -213,22 +207,7 @@ pub spec fn all_have_length(
   every size in sizes_in(elements, captures, rounds) { size == length }
 }
 
-// In every round of every repetition, the lists that are repeated together have one length.
-pub spec fn is_even(elements: [Element], captures: Captures, rounds: [Int]) -> Bool {
-  every element in elements {
-    match element {
-      :literal(_) | :hole(_) => true
-      :brackets(inner) => is_even(inner.body, captures, rounds)
-      :repetition(inner) => {
-        count = longest(inner.body, captures, rounds)
-        all_have_length(inner.body, captures, rounds, count)
-          and every round in 0..count { is_even(inner.body, captures, rounds + [round]) }
-      }
-    }
-  }
-}
-
-pub spec fn allows(mark: Mark, count: Int) -> Bool {
+spec fn allows(mark: Mark, count: Int) -> Bool {
   match mark {
     :zero_or_more => true
     :one_or_more => count >= 1
@@ -236,19 +215,24 @@ pub spec fn allows(mark: Mark, count: Int) -> Bool {
   }
 }
 
-// Each time that a repetition is filled, it has a number of rounds that its mark allows.
-pub spec fn keeps_marks(elements: [Element], captures: Captures, rounds: [Int]) -> Bool {
+// Each of the elements' repetitions can be filled, however deep it is.
+pub spec fn can_fill(elements: [Element], captures: Captures, rounds: [Int]) -> Bool {
   every element in elements {
     match element {
       :literal(_) | :hole(_) => true
-      :brackets(inner) => keeps_marks(inner.body, captures, rounds)
-      :repetition(inner) => {
-        count = longest(inner.body, captures, rounds)
-        allows(inner.mark, count)
-          and every round in 0..count { keeps_marks(inner.body, captures, rounds + [round]) }
-      }
+      :brackets(inner) => can_fill(inner.body, captures, rounds)
+      :repetition(inner) => can_fill_rounds(inner, captures, rounds)
     }
   }
+}
+
+// The lists that the repetition steps through have one length, which its mark allows, and its body
+// can be filled in every round.
+pub spec fn can_fill_rounds(repetition: Repetition, captures: Captures, rounds: [Int]) -> Bool {
+  count = longest(repetition.body, captures, rounds)
+  all_have_length(repetition.body, captures, rounds, count)
+    and allows(repetition.mark, count)
+    and every round in 0..count { can_fill(repetition.body, captures, rounds + [round]) }
 }
 
 // The tokens and brackets that a template calls for, if each repetition goes on to the end of its

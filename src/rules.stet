@@ -67,7 +67,7 @@ pub fn Rule.parse(pattern: Str, template: Str) -> Rule fails TextError | Refusal
 
 // The lists that the template repeats together have equal lengths, which its marks allow.
 pub spec fn Rule.can_fill(self, captures: Captures) -> Bool {
-  filling.is_even(@template, captures, []) and filling.keeps_marks(@template, captures, [])
+  filling.can_fill(@template, captures, [])
 }
 
 // The tokens and brackets that the template calls for, with every item of every list.
