@@ -14,6 +14,7 @@ import ./src/patterns
 import ./src/positions
 import ./src/programs
 import ./src/refusal
+import ./src/replacements
 import ./src/rules
 import ./src/scanning
 import ./src/trees
@@ -196,7 +197,7 @@ pub fn expand_program(choices: [Rule], program: [Tree], limit: Limit = 1_000_000
   }
 
   // Templates never build more than the limit, even in a call that fails.
-  claim rules.total_written() <= limit
+  claim replacements.total_written() <= limit
   claim never uses filling.fill except [rules.Rule.fill]
   claim terminates
   claim never panics except ["deep recursion", matcher.visit_number]

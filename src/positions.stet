@@ -107,7 +107,7 @@ pub spec fn are_captured_or_at(lexemes: [Lexeme], input: [Tree], site: Position)
   every lexeme in lexemes { lexemes_of(input).has(lexeme) or lexeme.at() == site }
 }
 
-pub proof fn only_captures_are_elsewhere(
+proof fn only_captures_are_elsewhere(
   elements: [Element],
   captures: Captures,
   rounds: [Int],
@@ -153,4 +153,16 @@ proof fn only_captures_are_elsewhere_in_rounds(
     only_captures_are_elsewhere_in_rounds(repetition, captures, rounds, site, count - 1, input)
     only_captures_are_elsewhere(repetition.body, captures, rounds + [count - 1], site, input)
   }
+}
+
+pub proof fn replacement_is_captured_or_at_site(
+  rule: Rule,
+  captures: Captures,
+  site: Position,
+  input: [Tree],
+) {
+  require are_drawn_from(captures, subtrees(input))
+  claim are_captured_or_at(rule.lexemes_due_at(captures, site), input, site)
+
+  only_captures_are_elsewhere(rule.template, captures, [], site, input)
 }

@@ -7,7 +7,8 @@ import ./keywords { NoKeyword, first_without_keyword, has_keyword, is_keyword, k
 import ./matcher
 import ./mismatch { Mismatch }
 import ./positions { originate_in, origins_are_transitive }
-import ./rules { Rule, total_written }
+import ./replacements { fill_within, total_written }
+import ./rules { Rule }
 import ./scanning { Segment, Use, has_mismatch, plain_lexemes, replaces_only_uses, scan }
 import ./trees { Lexeme, Position, Tree, lexemes_of, nest }
 
@@ -105,7 +106,7 @@ pub fn expand_uses(rules: [Rule], program: [Tree], limit: Limit) -> List<Tree>
       :mismatch(mismatch) => fail UseError { problem: :mismatch(mismatch), chain }
       :use(use, captures, _) => {
         chain.push(use)
-        filled = rules[use.rule].fill_within(captures, use.at, edit budget) catch error {
+        filled = fill_within(rules[use.rule], captures, use.at, edit budget) catch error {
           fail UseError { problem: :cannot_fill(error), chain }
         }
 

@@ -1,20 +1,18 @@
-// Rules, which pair a pattern with a template that agrees with it, and their expansion.
+// Rules, which pair a pattern with a template that agrees with it, and expanding one input once.
 
-import ./budget { Budget }
-import ./captures { Captures, are_drawn_from, are_nested_as }
+import ./captures { Captures, are_nested_as }
 import ./filling { FillError }
 import ./matcher { attempt }
 import ./mismatch { Furthest, Mismatch }
 import ./parts
 import ./patterns { Expected, Pattern }
-import ./positions { are_captured_or_at, spellings }
 import ./refusal { Refusal }
 import ./lexer { TextError, tokenize }
 import ./syntax { Element, hole_names }
 import ./templates
-import ./trees { Lexeme, Position, Tree, flatten, lexemes_of, subtrees }
+import ./trees { Lexeme, Position, Tree, flatten, lexemes_of }
 
-pub type Rule { pub readonly pattern: Pattern, template: List<Element> }
+pub type Rule { pub readonly pattern: Pattern, internal readonly template: List<Element> }
   claim templates.is_deep_enough(@template, @pattern.depths, 0)
   claim templates.is_driven(@template, @pattern.depths, 0)
 
@@ -79,18 +77,6 @@ internal spec fn Rule.lexemes_due_at(self, captures: Captures, site: Position?) 
   filling.lexemes_due(@template, captures, [], site)
 }
 
-internal proof fn replacement_is_captured_or_at_site(
-  rule: Rule,
-  captures: Captures,
-  site: Position,
-  input: [Tree],
-) {
-  require are_drawn_from(captures, subtrees(input))
-  claim are_captured_or_at(rule.lexemes_due_at(captures, site), input, site)
-
-  positions.only_captures_are_elsewhere(rule.template, captures, [], site, input)
-}
-
 // What the template spells out is put at `site`, or with none, stays where it was defined.
 internal fn Rule.fill(self, captures: Captures, site: Position?) -> List<Tree> fails FillError {
   proved require are_nested_as(captures, @pattern.depths)
@@ -101,45 +87,6 @@ internal fn Rule.fill(self, captures: Captures, site: Position?) -> List<Tree> f
   var output = List<Tree>()
   filling.fill(@template, captures, [], site, edit output)
   output
-}
-
-// How many tokens and brackets templates have written in the call that a claim is about.
-pub spec fn total_written() -> Int {
-  Rule.fill.calls.sum(call => if call.result is some(output) { lexemes_of(output).size } else { 0 })
-}
-
-// Fills the template and takes its size off the budget. If that overdraws it, this builds nothing
-// and returns none.
-internal fn Rule.fill_within(
-  self,
-  captures: Captures,
-  site: Position,
-  edit budget: Budget,
-) -> List<Tree>? fails FillError {
-  proved require are_nested_as(captures, @pattern.depths)
-  claim succeeds == @can_fill(captures)
-  claim if succeeds { budget.has_spent(old budget, @lexemes_due(captures).size) }
-  claim if succeeds { (result is none) == budget.is_overdrawn() }
-  claim if succeeds and result is some(output) {
-    lexemes_of(output) == @lexemes_due_at(captures, site)
-  }
-
-  // The site changes only positions.
-  claim if succeeds and result is some(output) {
-    spellings(lexemes_of(output)) == spellings(@lexemes_due(captures))
-      and lexemes_of(output).size == @lexemes_due(captures).size
-  }
-
-  // Nothing is built unless all of it fits.
-  claim before Rule.fill {
-    @can_fill(captures) and (old budget).left is some(left) and @lexemes_due(captures).size <= left
-  }
-
-  proof parts.checked_template_has_parts(@template, captures, @pattern.depths)
-  proof positions.site_changes_only_positions(@template, captures, [], site)
-  budget.pay_for(@template, captures, [])
-  if budget.is_overdrawn() { return none }
-  @fill(captures, site)
 }
 
 // `rule` is the index of the rule that matched.

@@ -6,8 +6,8 @@ import ./captures { Captures, are_drawn_from, are_nested_as, take_none_of }
 import ./keywords { Keywords, are_keywords_of, has_keyword, is_keyword }
 import ./matcher { Prefix, Visits, attempt_from }
 import ./mismatch { Furthest, Mismatch }
-import ./positions { has_keyword_at, originate_in }
-import ./rules { Rule, replacement_is_captured_or_at_site }
+import ./positions { has_keyword_at, originate_in, replacement_is_captured_or_at_site }
+import ./rules { Rule }
 import ./trees { Lexeme, Piece, Position, Tree, flatten, lexemes_of, skips_stay_inside, trees_at }
 
 // A rule's index, and the position of the keyword at which it's used.
