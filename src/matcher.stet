@@ -27,13 +27,19 @@ pub type Visits { first: Size = 0, last: Size = 0, tried: BitSet = BitSet.new() 
 
 pub fn Visits.new() -> Visits { Visits {} }
 
-pub type Attempt = matched(Captures) | missed(Furthest)
+// What matching found, or else how far it got.
+pub type Attempt<Found> = matched(Found) | missed(Furthest)
 
-pub fn attempt(pattern: Pattern, pieces: [Piece]) -> Attempt {
+// All that's proved about the captures of a match.
+pub spec fn are_captured_by(captures: Captures, pattern: Pattern, pieces: [Piece]) -> Bool {
+  are_nested_as(captures, pattern.depths)
+    and are_drawn_from(captures, trees_at(pieces))
+    and take_none_of(captures, pattern.hole_delimiters())
+}
+
+pub fn attempt(pattern: Pattern, pieces: [Piece]) -> Attempt<Captures> {
   proved require skips_stay_inside(pieces), is_well_nested(pieces)
-  claim if result is :matched(captures) { are_nested_as(captures, pattern.depths) }
-  claim if result is :matched(captures) { are_drawn_from(captures, trees_at(pieces)) }
-  claim if result is :matched(captures) { take_none_of(captures, pattern.hole_delimiters()) }
+  claim if result is :matched(captures) { are_captured_by(captures, pattern, pieces) }
   claim if result is :missed(reached) { reached.piece <= pieces.size }
   claim terminates
 
@@ -46,8 +52,6 @@ pub fn attempt(pattern: Pattern, pieces: [Piece]) -> Attempt {
 // `end` is the index of the piece after those that were matched.
 pub data Prefix { captures: Captures, end: Size }
 
-pub type PrefixAttempt = matched(Prefix) | missed(Furthest)
-
 // Matches the pieces from `start`, for as far as the pattern's preferred reading goes.
 //
 // If the pattern has a keyword, and no attempt starts inside an earlier match, attempts may share
@@ -57,14 +61,12 @@ pub fn attempt_from(
   pieces: [Piece],
   start: Size,
   edit visits: Visits,
-) -> PrefixAttempt {
+) -> Attempt<Prefix> {
   proved require skips_stay_inside(pieces), is_well_nested(pieces)
   proved require start <= pieces.size, pattern.keyword() is not none
   claim if result is :matched(prefix) { start < prefix.end <= pieces.size }
   claim if result is :matched(prefix) { is_deeper_by(pieces, start, prefix.end, 0) }
-  claim if result is :matched(prefix) { are_nested_as(prefix.captures, pattern.depths) }
-  claim if result is :matched(prefix) { are_drawn_from(prefix.captures, trees_at(pieces)) }
-  claim if result is :matched(prefix) { take_none_of(prefix.captures, pattern.hole_delimiters()) }
+  claim if result is :matched(prefix) { are_captured_by(prefix.captures, pattern, pieces) }
   claim if result is :missed(reached) { start <= reached.piece <= pieces.size }
   claim terminates
 
@@ -258,9 +260,7 @@ fn piece_after(expected: Expected, pieces: [Piece], index: Size) -> Size? {
 // Builds the captures by replaying the trail, so nothing is copied for a path that failed.
 fn collect(pattern: Pattern, pieces: [Piece], trail: [Step]) -> Captures {
   proved require is_whole_trail(pattern, pieces, trail)
-  claim are_nested_as(result, pattern.depths)
-  claim are_drawn_from(result, trees_at(pieces))
-  claim take_none_of(result, pattern.hole_delimiters())
+  claim are_captured_by(result, pattern, pieces)
   claim never panics
 
   // Each hole has a stack of unfinished lists: one for each repetition that it's in at the moment,

@@ -2,9 +2,9 @@
 // tokens from after it, so they can all be found before any is replaced.
 
 import ./balance { is_balanced, is_deeper_by, is_well_nested, open_at, unclosed }
-import ./captures { Captures, are_drawn_from, are_nested_as, take_none_of }
+import ./captures { Captures, are_nested_as, take_none_of }
 import ./keywords { Keywords, are_keywords_of, has_keyword, is_keyword }
-import ./matcher { Prefix, Visits, attempt_from }
+import ./matcher { Attempt, Prefix, Visits, are_captured_by, attempt_from }
 import ./mismatch { Furthest, Mismatch }
 import ./positions { has_keyword_at, originate_in, replacement_is_captured_or_at_site }
 import ./rules { Rule }
@@ -113,7 +113,7 @@ pub fn scan(rules: [Rule], keywords: Keywords, trees: [Tree]) -> List<Segment> {
       prove rules[choices[0]].pattern.keyword() == (token.kind, token.text)
       prove is_keyword(lexemes_of(trees)[at], rules)
       match first_fit(rules, choices, pieces, at, edit visits) {
-        :matched(rule, prefix) => {
+        :matched((rule, prefix)) => {
           proof replacement_is_captured_or_at_site(rules[rule], prefix.captures, token.at, trees)
           prove has_keyword_at(lexemes_of(trees), token.at, rules)
           prove originate_in(
@@ -140,21 +140,20 @@ pub fn scan(rules: [Rule], keywords: Keywords, trees: [Tree]) -> List<Segment> {
   segments
 }
 
-type Fit = matched(Size, Prefix) | missed(Furthest)
-
-// Tries the rules whose indexes are `choices`. Any other would fail at the keyword itself.
+// Finds the index of the first rule that fits, and what it matched. It only tries the rules whose
+// indexes are `choices`, since any other would fail at the keyword itself.
 fn first_fit(
   rules: [Rule],
   choices: [Size],
   pieces: [Piece],
   start: Size,
   edit visits: VisitsByRule,
-) -> Fit {
+) -> Attempt<(Size, Prefix)> {
   proved require can_try(rules, choices, pieces, start)
-  claim result.is_from(rules, pieces, start)
+  claim is_attempt_from(result, rules, pieces, start)
 
   fit = try_in_turn(rules, choices, pieces, start, edit visits)
-  if fit is :matched(_, _) { return fit }
+  if fit is :matched(_) { return fit }
 
   // The furthest point may be beyond a fork that an earlier keyword's attempt visited.
   visits.clear()
@@ -167,15 +166,15 @@ fn try_in_turn(
   pieces: [Piece],
   start: Size,
   edit visits: VisitsByRule,
-) -> Fit {
+) -> Attempt<(Size, Prefix)> {
   proved require can_try(rules, choices, pieces, start)
-  claim result.is_from(rules, pieces, start)
+  claim is_attempt_from(result, rules, pieces, start)
 
   var furthest = Furthest { piece: start }
   for rule in choices {
     edit visited = visits.get_or_insert(rule, Visits())
     match attempt_from(rules[rule].pattern, pieces, start, edit visited) {
-      :matched(prefix) => return :matched(rule, prefix)
+      :matched(prefix) => return :matched((rule, prefix))
       :missed(reached) => furthest.merge(reached)
     }
   }
@@ -192,14 +191,17 @@ spec fn can_try(rules: [Rule], choices: [Size], pieces: [Piece], start: Int) -> 
     }
 }
 
-spec fn Fit.is_from(self, rules: [Rule], pieces: [Piece], start: Int) -> Bool {
-  match self {
-    :matched(index, prefix) => start < prefix.end <= pieces.size
+spec fn is_attempt_from(
+  attempt: Attempt<(Size, Prefix)>,
+  rules: [Rule],
+  pieces: [Piece],
+  start: Int,
+) -> Bool {
+  match attempt {
+    :matched((index, prefix)) => start < prefix.end <= pieces.size
       and is_deeper_by(pieces, start, prefix.end, 0)
       and rules.get(index) is some(rule)
-      and are_nested_as(prefix.captures, rule.pattern.depths)
-      and are_drawn_from(prefix.captures, trees_at(pieces))
-      and take_none_of(prefix.captures, rule.pattern.hole_delimiters())
+      and are_captured_by(prefix.captures, rule.pattern, pieces)
     :missed(reached) => start <= reached.piece <= pieces.size
   }
 }
