@@ -17,6 +17,14 @@ type Retry { step: Step, trail_size: Size }
 // How much of the input a pattern has to match.
 type Extent = whole | prefix
 
+// A pattern's last instruction requires the end of the input, so a prefix stops short of it.
+fn Extent.instruction_count(self, pattern: Pattern) -> Size {
+  match self {
+    :whole => pattern.instructions.size
+    :prefix => pattern.instructions.size - 1
+  }
+}
+
 // The `enter`, `leave` and `capture` steps of a way to match, and the index of the piece after it.
 type Reading { trail: List<Step>, end: Size }
 
@@ -104,17 +112,14 @@ fn search(
   // the start, and from each branch of each fork at each piece.
   claim fetch.calls.size <= (2 * fork_visits + 1) * 2 * pattern.instructions.size
 
+  instruction_count = extent.instruction_count(pattern)
   var step = Step { instruction: 0, piece: start }, trail = List<Step>(), retries = List<Retry>()
-
-  // The furthest piece at which a delimiter has stopped a hole. Noting one there or before it again
-  // would change nothing, and would copy the token for each hole.
-  var stopped_at = -1
 
   // The jump that has been taken since the last fork or retry, if any.
   spec var jumped_at = -1
 
   proof depth_at_start(pieces, start)
-  while step.instruction < pattern.instructions.size {
+  while step.instruction < instruction_count {
     spec branches_left = 2 * untried(visits.tried, fork_visits) + retries.size
     spec fetches_left = (2 * branches_left + 1 + Int(jumped_at == -1)) * pattern.instructions.size
       - min(step.instruction, pattern.instructions.size)
@@ -170,19 +175,13 @@ fn search(
     next: Step? = match fetch(pattern, step) {
       :require_next(expected) => if piece_after(expected, pieces, step.piece) is some(piece) {
         Step { instruction: step.instruction + 1, piece }
-      } else if extent == :prefix and expected is :end_of_input {
-        Step { ..step, instruction: step.instruction + 1 }
       } else {
         furthest.note(step.piece, expected)
         none
       }
       :capture(hole) => if pieces.get(step.piece) is some(:token(token))
           and pattern.delimiters[hole].has(token) {
-        if step.piece > stopped_at {
-          furthest.note(step.piece, :tree_other_than(token.kind, token.text))
-          stopped_at = step.piece
-        }
-
+        furthest.note_delimiter(step.piece, token)
         none
       } else if piece_after(:any_tree, pieces, step.piece) is some(piece) {
         trail.push(step)

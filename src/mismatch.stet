@@ -1,19 +1,32 @@
 // The furthest point that matching reached, and what would have let it go on.
 
 import ./patterns { Expected }
-import ./trees { Lexeme, Piece, Position }
+import ./trees { Lexeme, Piece, Position, Token }
 
 // The index of the furthest piece at which a way of matching failed, and what was wanted there.
-pub data Furthest { piece: Size = 0, expected: Set<Expected> = Set() }
+pub data Furthest {
+  piece: Size = 0,
+  expected: Set<Expected> = Set(),
+  has_noted_delimiter: Bool = false,  // `note_delimiter` has been called at this piece.
+}
 
 pub fn Furthest.note(edit self, piece: Size, expected: Expected) {
   if piece < @piece { return }
   if piece > @piece {
     @piece = piece
     @expected.clear()
+    @has_noted_delimiter = false
   }
 
   @expected.add(expected)
+}
+
+// Notes that the token at `piece` stopped a hole. One long token may stop many holes, so it's only
+// copied for the first.
+pub fn Furthest.note_delimiter(edit self, piece: Size, token: Token) {
+  if piece < @piece or (piece == @piece and @has_noted_delimiter) { return }
+  @note(piece, :tree_other_than(token.kind, token.text))
+  @has_noted_delimiter = true
 }
 
 pub fn Furthest.merge(edit self, take other: Furthest) {

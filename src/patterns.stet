@@ -19,6 +19,7 @@ pub type Pattern {
   internal readonly scopes: ProofOnly<List<Scope>>,
 }
   claim @delimiters.size == @depths.size
+  claim @instructions.last() is some(:require_next(:end_of_input))
   claim @scopes.size == @instructions.size + 1
   claim @scopes.first() == Scope {} and @scopes.last() == Scope { finished: @depths.size }
   claim every at in 0..@instructions.size {
