@@ -3,6 +3,7 @@
 import bitset { BitSet }
 import ./balance { depth_after_piece, depth_at_start, is_deeper_by, is_well_nested }
 import ./captures { Capture, Captures, are_drawn_from, are_nested_as, take_none_of }
+import ./delimiters { Delimiters }
 import ./mismatch { Furthest }
 import ./patterns { Expected, Fork, Instruction, Pattern }
 import ./trees { Piece, Token, Tree, is_among, skips_stay_inside, trees_at }
@@ -18,10 +19,10 @@ type Retry { step: Step, trail_size: Size }
 type Extent = whole | prefix
 
 // A pattern's last instruction requires the end of the input, so a prefix stops short of it.
-fn Extent.instruction_count(self, pattern: Pattern) -> Size {
+fn Extent.instructions_of(self, pattern: Pattern) -> [Instruction] {
   match self {
-    :whole => pattern.instructions.size
-    :prefix => pattern.instructions.size - 1
+    :whole => pattern.instructions
+    :prefix => pattern.instructions[..pattern.instructions.size - 1]
   }
 }
 
@@ -112,54 +113,24 @@ fn search(
   // the start, and from each branch of each fork at each piece.
   claim fetch.calls.size <= (2 * fork_visits + 1) * 2 * pattern.instructions.size
 
-  instruction_count = extent.instruction_count(pattern)
+  instructions = extent.instructions_of(pattern)
   var step = Step { instruction: 0, piece: start }, trail = List<Step>(), retries = List<Retry>()
 
   // The jump that has been taken since the last fork or retry, if any.
   spec var jumped_at = -1
 
   proof depth_at_start(pieces, start)
-  while step.instruction < instruction_count {
+  while step.instruction < instructions.size {
     spec branches_left = 2 * untried(visits.tried, fork_visits) + retries.size
     spec fetches_left = (2 * branches_left + 1 + Int(jumped_at == -1)) * pattern.instructions.size
       - min(step.instruction, pattern.instructions.size)
 
-    // The trail is a path to this instruction, and each capture has a tree that it may take.
-    invariant is_trail(pattern, trail)
-    invariant scope_at(pattern, step.instruction) == scope_after(pattern, trail, trail.size)
-    invariant every taken in trail { captures_a_tree(pattern, pieces, taken) }
-
-    // That will still be so after going back to any retry.
-    invariant every retry in retries {
-      retry.trail_size <= trail.size
-        and scope_at(pattern, retry.step.instruction)
-          == scope_after(pattern, trail, retry.trail_size)
-    }
-
-    invariant every j in 0..retries.size {
-      every i in 0..j { retries[i].trail_size <= retries[j].trail_size }
-    }
-
-    // It only leaves the groups that it has entered.
-    invariant is_in_step(pattern, pieces, start, step)
-    invariant every retry in retries { is_in_step(pattern, pieces, start, retry.step) }
-
-    // Nothing happens until a keyword has been read.
-    invariant if pattern.keyword() is not none {
-      (step.instruction == 0 or start < step.piece)
-        and every retry in retries { start < retry.step.piece }
-    }
+    invariant leads_to(pattern, pieces, trail, step) and can_go_back(pattern, trail, retries)
+    invariant step.is_reached_from(start, pattern, pieces)
+    invariant every retry in retries { retry.step.is_reached_from(start, pattern, pieces) }
 
     // The search ends, since it can't jump twice without using up one of a fork's branches.
-    invariant visits.first <= start <= step.piece <= pieces.size
-    invariant every retry in retries { start <= retry.step.piece <= pieces.size }
-    invariant jumped_at == -1
-      or (pattern.instructions.get(jumped_at) is some(:jump(target))
-        and target <= step.instruction < jumped_at
-        and every between in target..step.instruction {
-          pattern.instructions[between] is not :fork(_)
-        })
-
+    invariant jumped_at == -1 or has_no_fork_since_jump(pattern, jumped_at, step)
     invariant fetch.calls.size + fetches_left
       <= (2 * fork_visits + 1) * 2 * pattern.instructions.size
     decreases fetches_left
@@ -172,38 +143,14 @@ fn search(
     )
     proof depth_after_piece(pieces, start, step.piece, pattern.scopes[step.instruction].brackets)
     spec tried_before = visits.tried
-    next: Step? = match fetch(pattern, step) {
-      :require_next(expected) => if piece_after(expected, pieces, step.piece) is some(piece) {
-        Step { instruction: step.instruction + 1, piece }
-      } else {
-        furthest.note(step.piece, expected)
-        none
-      }
-      :capture(hole) => if pieces.get(step.piece) is some(:token(token))
-          and pattern.delimiters[hole].has(token) {
-        furthest.note_delimiter(step.piece, token)
-        none
-      } else if piece_after(:any_tree, pieces, step.piece) is some(piece) {
-        trail.push(step)
-        Step { instruction: step.instruction + 1, piece }
-      } else {
-        furthest.note(step.piece, :any_tree)
-        none
-      }
+    next: Step? = match fetch(instructions, step) {
+      :require_next(expected) => step.consume(expected, pieces, edit furthest)
+      :capture(hole) => step.capture(pattern.delimiters[hole], pieces, edit trail, edit furthest)
       :enter(_) | :leave(_, _) => {
         trail.push(step)
         Step { ..step, instruction: step.instruction + 1 }
       }
-      :fork(fork) => if visits.tried.add(visit_number(pattern, fork, step.piece - visits.first)) {
-        retries.push(Retry {
-          step: Step { ..step, instruction: fork.fallback },
-          trail_size: trail.size,
-        })
-
-        Step { ..step, instruction: fork.preferred }
-      } else {
-        none
-      }
+      :fork(fork) => step.branch(fork, pattern, trail.size, edit retries, edit visits)
       :jump(instruction) => Step { ..step, instruction }
     }
 
@@ -229,6 +176,53 @@ fn search(
   Reading { trail, end: step.piece }
 }
 
+// Returns the step after what's expected, or else notes the miss.
+inline fn Step.consume(
+  self,
+  expected: Expected,
+  pieces: [Piece],
+  edit furthest: Furthest,
+) -> Step? {
+  piece = piece_after(expected, pieces, @piece) else {
+    furthest.note(@piece, expected)
+    return none
+  }
+
+  Step { instruction: @instruction + 1, piece }
+}
+
+// Gives a hole the next tree and returns the step after it, or else notes the miss.
+inline fn Step.capture(
+  self,
+  delimiters: Delimiters,
+  pieces: [Piece],
+  edit trail: List<Step>,
+  edit furthest: Furthest,
+) -> Step? {
+  if pieces.get(@piece) is some(:token(token)) and delimiters.has(token) {
+    furthest.note_delimiter(@piece, token)
+    return none
+  }
+
+  next = try @consume(:any_tree, pieces, edit furthest)
+  trail.push(self)
+  next
+}
+
+// Returns a fork's preferred branch and keeps the other to retry, unless it has been here before.
+inline fn Step.branch(
+  self,
+  fork: Fork,
+  pattern: Pattern,
+  trail_size: Size,
+  edit retries: List<Retry>,
+  edit visits: Visits,
+) -> Step? {
+  if not visits.tried.add(visit_number(pattern, fork, @piece - visits.first)) { return none }
+  retries.push(Retry { step: Step { ..self, instruction: fork.fallback }, trail_size })
+  Step { ..self, instruction: fork.preferred }
+}
+
 // A number for each fork at each piece. It's too large for a Size only if a set that held it would
 // take petabytes.
 fn visit_number(pattern: Pattern, fork: Fork, piece: Size) -> Size {
@@ -236,11 +230,11 @@ fn visit_number(pattern: Pattern, fork: Fork, piece: Size) -> Size {
 }
 
 // This is a function so that a claim can count its calls.
-inline fn fetch(pattern: Pattern, step: Step) -> read Instruction {
-  require step.instruction < pattern.instructions.size
-  from pattern
+inline fn fetch(instructions: [Instruction], step: Step) -> read Instruction {
+  require step.instruction < instructions.size
+  from instructions
 
-  pattern.instructions[step.instruction]
+  instructions[step.instruction]
 }
 
 // If the input has what's expected at `index`, returns the index of the piece after that.
@@ -346,10 +340,38 @@ spec fn scope_after(pattern: Pattern, trail: [Step], count: Int) -> Scope {
   scope_at(pattern, last.instruction + 1) else Scope {}
 }
 
-// Since `start`, the input has gone into as many groups as the pattern has.
-spec fn is_in_step(pattern: Pattern, pieces: [Piece], start: Int, step: Step) -> Bool {
-  pattern.scopes.get(step.instruction) is some(scope)
-    and is_deeper_by(pieces, start, step.piece, scope.brackets)
+// The trail is a path to the step's instruction, and each capture has a tree that it may take.
+spec fn leads_to(pattern: Pattern, pieces: [Piece], trail: [Step], step: Step) -> Bool {
+  is_trail(pattern, trail)
+    and scope_at(pattern, step.instruction) == scope_after(pattern, trail, trail.size)
+    and every taken in trail { captures_a_tree(pattern, pieces, taken) }
+}
+
+// Each retry keeps a part of the trail that leads to it, and a later one keeps at least as much.
+spec fn can_go_back(pattern: Pattern, trail: [Step], retries: [Retry]) -> Bool {
+  (every retry in retries {
+    retry.trail_size <= trail.size
+      and scope_at(pattern, retry.step.instruction) == scope_after(pattern, trail, retry.trail_size)
+  })
+    and every j in 0..retries.size {
+      every i in 0..j { retries[i].trail_size <= retries[j].trail_size }
+    }
+}
+
+// Since `start`, the input has gone into as many groups as the pattern has. If there's a keyword,
+// it was read before anything else happened.
+spec fn Step.is_reached_from(self, start: Int, pattern: Pattern, pieces: [Piece]) -> Bool {
+  start <= @piece <= pieces.size
+    and pattern.scopes.get(@instruction) is some(scope)
+    and is_deeper_by(pieces, start, @piece, scope.brackets)
+    and (pattern.keyword() is none or @instruction == 0 or start < @piece)
+}
+
+// The step has come straight from the target of the jump at `jumped_at`.
+spec fn has_no_fork_since_jump(pattern: Pattern, jumped_at: Int, step: Step) -> Bool {
+  pattern.instructions.get(jumped_at) is some(:jump(target))
+    and target <= step.instruction < jumped_at
+    and every between in target..step.instruction { pattern.instructions[between] is not :fork(_) }
 }
 
 // Each step enters, leaves or captures, in the scope that the steps before it led to.
