@@ -1,10 +1,9 @@
 // Checks a pattern, and compiles it into instructions for the matcher.
 
 import ./refusal { Refusal, max_nesting }
-import ./delimiters { Delimiters }
+import ./delimiters { Delimiters, Level }
 import ./syntax {
   Element, Mark, Repetition, element_count, first_literal, height, hole_names, hole_delimiters,
-  token_if_any,
 }
 import ./trees { Bracket, Kind, Token, Tree }
 import ./well_formed { Scope, Span, keeps_scope, loops_by_forks }
@@ -104,27 +103,19 @@ fn Compiler.compile(edit self, elements: [Element], depth: Size, around: Delimit
     @instructions.size <= old @instructions.size + 6 * element_count(elements)
   }
 
-  // `around` and the next closing token, once a repetition has needed them. The repetitions before
-  // that token share this, since finding and copying it for each would take quadratic time.
-  var closed: Delimiters? = none
+  var level = Level(elements, around)
   for index, element in elements {
     invariant @depths.keys() == (old @depths).keys() + hole_names(elements[..index])
     invariant tokens_of(@delimiters)
       == tokens_of(old @delimiters)
         + hole_delimiters(elements[..index], around.tokens, first_literal(elements[index..]))
-    invariant if closed is some(known) {
-      known.tokens == around.tokens + token_if_any(first_literal(elements[index..]))
-    }
-
+    invariant level.elements == elements and level.around.tokens == around.tokens
     invariant @extends(old self, depth)
 
     spec before = @depths
     prove hole_names(elements[..=index]).size <= hole_names(elements).size
     match element {
-      :literal(token) => {
-        @emit(:require_next(:token(token.kind, token.text)))
-        closed = none
-      }
+      :literal(token) => @emit(:require_next(:token(token.kind, token.text)))
       :hole(hole) => {
         if @depths.has(hole.name) {
           fail Refusal { at: hole.at, reason: :duplicate_hole(hole.name) }
@@ -139,18 +130,14 @@ fn Compiler.compile(edit self, elements: [Element], depth: Size, around: Delimit
         @compile(inner.body, depth, Delimiters())
         @emit(:require_next(:close(inner.bracket)))
       }
-      :repetition(inner) => {
-        delimiters = closed else around.including(first_literal(elements[index + 1..]))
-        @compile_repetition(inner, depth, delimiters)
-        closed = delimiters
-      }
+      :repetition(inner) => @compile_repetition(inner, depth, level.delimiters_inside(inner, index))
     }
 
     proof depths_stay_right(elements[..index], before, @depths, depth)
   }
 }
 
-// `around` already has the repetition's closing token, if any. The instructions are:
+// `inside` has the delimiters for its body. The instructions are:
 //
 //          enter
 //          fork to body or exit        unless the mark is `+`
@@ -159,7 +146,7 @@ fn Compiler.compile(edit self, elements: [Element], depth: Size, around: Delimit
 //   again: the separator, if any
 //          jump to body
 //   exit:  leave
-fn Compiler.compile_repetition(edit self, repetition: Repetition, depth: Size, around: Delimiters)
+fn Compiler.compile_repetition(edit self, repetition: Repetition, depth: Size, inside: Delimiters)
     fails Refusal {
   proved require @is_ready_for(hole_names(repetition.body).size, depth)
   proved require depth + height(repetition.body) < max_nesting
@@ -170,8 +157,7 @@ fn Compiler.compile_repetition(edit self, repetition: Repetition, depth: Size, a
 
   claim if succeeds {
     tokens_of(@delimiters)
-      == tokens_of(old @delimiters)
-        + hole_delimiters(repetition.body, around.tokens + token_if_any(repetition.separator), none)
+      == tokens_of(old @delimiters) + hole_delimiters(repetition.body, inside.tokens, none)
   }
 
   claim if succeeds { @extends(old self, depth) }
@@ -193,7 +179,7 @@ fn Compiler.compile_repetition(edit self, repetition: Repetition, depth: Size, a
   var forks = List<Size>()
   if repetition.mark != :one_or_more { forks.push(@reserve()) }
   body = @instructions.size
-  @compile(repetition.body, depth + 1, around.including(repetition.separator))
+  @compile(repetition.body, depth + 1, inside)
   if repetition.mark != :zero_or_one {
     forks.push(@reserve())
     if repetition.separator is some(token) { @emit(:require_next(:token(token.kind, token.text))) }

@@ -60,12 +60,9 @@ pub spec fn token_if_any(token: Token?) -> [Token] {
 }
 
 // The first token that the elements spell out at their own level.
-pub fn first_literal(elements: [Element]) -> Token? {
-  for element in elements {
-    if element is :literal(token) { return token }
-  }
-
-  none
+pub spec fn first_literal(elements: [Element]) -> Token? {
+  index = try elements.find_where(element => element is :literal(_))
+  if elements[index] is :literal(token) { token } else { none }
 }
 
 // How many elements there are, with those inside brackets and repetitions.
