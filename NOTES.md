@@ -26,9 +26,8 @@ None is open.
 - A hole that's stopped by a separator or a closing token fails at that token, which counts toward the furthest point. At a closing bracket or the end of the input, it expects "any token or group".
 - A `?` repetition can't have a separator.
 - `$($x)+*` is refused as ambiguous. Write `$($x)$+*` for a separator, or `$($x)+ $*` for a star after the list.
-- A `*=` or `+=` after a repetition is its separator if a mark follows, as in `$($x)+=*`, `$($x)+= *$y` or `$($x)+=*= $y`. A space before the `=` makes it a mark and then an `=`. Where it's split into a mark and an `=`, the `=` has the position of the whole token.
-- Filling fails if a template's `+` repetition gets no rounds, or its `?` gets more than one.
-- "Furthest" goes by reading order, and not by source position. If rules tie, the mismatch lists what each expected.
+- A `*=` or `+=` after a repetition is its separator if a mark follows, as in `$($x)+=*`, `$($x)+= *$y` or `$($x)+=*= $y`. To mean a list and then `=` there, put a space before the `=`. Where one token is split into a mark and an `=`, the `=` has the position of the whole token.
+- "Furthest" goes by reading order, and not by source position.
 - For `tokenize`, a string may have backslash escapes. A symbol is one character as a person sees it, such as a whole emoji or flag, or one of `... .. :: := == != <= >= => -> && || += -= *= /=`.
 - `tokenize` skips an invisible character, such as a byte-order mark or a zero-width space, where it would start a token. It keeps a joiner or a non-joiner that's inside an emoji or before a combining mark, but one inside an operator such as `=>` splits it. Columns count code points, apart from byte-order marks.
 - For `expand_program`, a pattern that begins with a repetition has no keyword, even if it's `$(a)+`. Any kind of token can be a keyword, including an escaped one such as `$$`.
