@@ -63,6 +63,7 @@ fn Budget.pay_for_rounds(edit self, repetition: Repetition, captures: Captures, 
   }
 
   for round in 0..round_count(repetition, captures, rounds) {
+    // The rounds so far have been paid for.
     invariant @has_spent(
       old self,
       lexemes_of_rounds(repetition, captures, rounds, none, round).size,
